@@ -1,0 +1,45 @@
+// The countries, the one-way borders between them, and what it means for a parcel to be delivered.
+import ./wrapping { Rule, Wrapper }
+
+// Each has a different initial, and none shares its initial with a command.
+pub table Country | title: Str {
+  ambry           | "Ambry"
+  bobbin          | "Bobbin"
+  cruet           | "Cruet"
+  doily           | "Doily"
+  etui            | "Etui"
+  fussmark        | "Fussmark"
+  grommet         | "Grommet"
+  kerfuffle       | "Kerfuffle"
+  tizzy           | "Tizzy"
+  wimple          | "Wimple"
+}
+
+pub const country_count = 10
+
+pub data Parcel { at: Country, layers: List<Wrapper> = [] }
+
+// At most one border leads from a country to another, so naming a neighbor names a crossing.
+pub type Atlas { pub readonly address: Country, rules: [[Rule?; country_count]; country_count] }
+
+pub fn Atlas.new(address: Country, borders: [(Country, Country, Rule)]) -> Atlas {
+  var rules: [[Rule?; country_count]; country_count] = [[none; country_count]; country_count]
+  for (from, to, rule) in borders {
+    if rules[Int(from)][Int(to)] is not none { panic("a border is listed twice") }
+    rules[Int(from)][Int(to)] = rule
+  }
+
+  Atlas { address, rules }
+}
+
+pub fn Atlas.border(self, from: Country, to: Country) -> Rule? { @rules[Int(from)][Int(to)] }
+
+pub fn Atlas.exits(self, from: Country) -> List<(Country, Rule)> {
+  Country.all.filter_map(to => @border(from, to).map(rule => (to, rule)))
+}
+
+pub fn Atlas.is_delivered(self, parcel: Parcel) -> Bool {
+  claim result == (parcel.at == @address and parcel.layers.size == 0)
+
+  parcel.at == @address and parcel.layers.is_empty()
+}

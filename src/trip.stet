@@ -1,0 +1,94 @@
+// One parcel's journey across an atlas, which can be taken back a crossing at a time.
+import ./atlas { Atlas, Country, Parcel }
+import ./wrapping { Rule, Wrapper, is_admitted, rewrapped }
+
+pub type Refusal = already_delivered | no_border | needs(Wrapper)
+
+data Crossing { from: Country, to: Country, rule: Rule }
+
+pub type Trip {
+  pub readonly atlas: Atlas,
+  pub readonly start: Parcel,
+  pub readonly parcel: Parcel,
+  crossings: List<Crossing>,
+}
+  // The parcel is just what its crossings have made of it, and each of them was allowed.
+  claim is_allowed(@atlas, @start, @crossings)
+  claim @parcel.at == country_after(@start, @crossings)
+  claim @parcel.layers == layers_after(@start, @crossings)
+
+spec fn country_after(start: Parcel, crossings: [Crossing]) -> Country {
+  last = crossings.last() else return start.at
+  last.to
+}
+
+spec fn layers_after(start: Parcel, crossings: [Crossing]) -> [Wrapper] {
+  last = crossings.last() else return start.layers
+  rewrapped(last.rule, layers_after(start, crossings[..crossings.size - 1]))
+}
+
+spec fn is_allowed(atlas: Atlas, start: Parcel, crossings: [Crossing]) -> Bool {
+  last = crossings.last() else return true
+  earlier = crossings[..crossings.size - 1]
+  is_allowed(atlas, start, earlier)
+    and last.from == country_after(start, earlier)
+    and atlas.border(last.from, last.to) == last.rule
+    and is_admitted(last.rule, layers_after(start, earlier))
+}
+
+pub fn Trip.new(atlas: Atlas, start: Parcel) -> Trip {
+  claim result.atlas == atlas and result.parcel == start and result.length() == 0
+
+  Trip { atlas, start, parcel: start, crossings: [] }
+}
+
+pub fn Trip.length(self) -> Size { @crossings.size }
+
+pub fn Trip.is_delivered(self) -> Bool { @atlas.is_delivered(@parcel) }
+
+// Takes the parcel to a neighbor, and returns the rule of the border that it crossed.
+pub fn Trip.cross(edit self, to: Country) -> Rule {
+  claim succeeds
+    == (not (old self).is_delivered()
+      and @atlas.border(old @parcel.at, to) is some(rule)
+      and is_admitted(rule, old @parcel.layers))
+  claim if succeeds { @atlas.border(old @parcel.at, to) == result }
+  claim if succeeds {
+    @parcel.at == to and @parcel.layers == rewrapped(result, old @parcel.layers)
+  }
+
+  claim if fails { identical(self, old self) }
+
+  if @is_delivered() { fail Refusal.already_delivered }
+  rule = @atlas.border(@parcel.at, to) else fail Refusal.no_border
+  if rule.demand() is some(wrapper) and not rule.admits(@parcel.layers) {
+    fail Refusal.needs(wrapper)
+  }
+
+  @crossings.push(Crossing { from: @parcel.at, to, rule })
+  rule.apply(edit @parcel.layers)
+  @parcel.at = to
+  rule
+}
+
+// Takes back the last crossing.
+pub fn Trip.undo(edit self) {
+  require @length() > 0
+  claim @crossings == (old @crossings)[..old @crossings.size - 1]
+  claim @atlas == old @atlas and @start == old @start
+
+  last = @crossings.pop() else panic("there's a crossing to undo")
+  proof wrapping.inverse_restores(last.rule, layers_after(@start, @crossings))
+  last.rule.inverse().apply(edit @parcel.layers)
+  @parcel.at = last.from
+}
+
+// Undo gives back exactly the trip as it was before the crossing.
+pub fn undo_restores(before: Trip, to: Country) -> Bool {
+  claim result
+
+  var after = before
+  _ = after.cross(to) catch _ { return after == before }
+  after.undo()
+  after == before
+}
