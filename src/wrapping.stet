@@ -3,6 +3,8 @@
 
 pub type Wrapper = oilcloth | burlap | paper | felt
 
+pub const wrapper_count = 4
+
 pub type Rule = open | add(Wrapper) | remove(Wrapper) | swap(taken: Wrapper, given: Wrapper)
 
 // The wrapper that has to be outermost, or none if the border admits anything.
