@@ -1,5 +1,5 @@
 // The countries, the one-way borders between them, and what it means for a parcel to be delivered.
-import ./wrapping { Rule, Wrapper }
+import ./wrapping { Rule, Wrapper, is_admitted, rewrapped }
 
 // Each has a different initial, and none shares its initial with a command.
 pub table Country | title: Str {
@@ -42,4 +42,29 @@ pub fn Atlas.is_delivered(self, parcel: Parcel) -> Bool {
   claim result == (parcel.at == @address and parcel.layers.size == 0)
 
   parcel.at == @address and parcel.layers.is_empty()
+}
+
+// Whether some route of at most `limit` crossings ends at the address with no layers left.
+pub spec fn can_deliver(atlas: Atlas, at: Country, layers: [Wrapper], limit: Int) -> Bool {
+  decreases max(limit + 1, 0)
+
+  if limit < 0 { return false }
+  (at == atlas.address and layers.size == 0) or any to: Country {
+    atlas.border(at, to) is some(rule)
+      and is_admitted(rule, layers)
+      and can_deliver(atlas, to, rewrapped(rule, layers), limit - 1)
+  }
+}
+
+// The same, for the routes that begin by crossing to `to`.
+pub spec fn can_deliver_via(
+  atlas: Atlas,
+  at: Country,
+  layers: [Wrapper],
+  to: Country,
+  limit: Int,
+) -> Bool {
+  atlas.border(at, to) is some(rule)
+    and is_admitted(rule, layers)
+    and can_deliver(atlas, to, rewrapped(rule, layers), limit - 1)
 }

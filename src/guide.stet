@@ -4,8 +4,11 @@
 // a layer is on, nothing under it matters. So it's enough to know, for each wrapper and each two
 // countries, how few crossings start in the first with that wrapper outermost, and end in the
 // second as its layer comes off. The cost of a whole parcel is then found a layer at a time.
-import ./atlas { Atlas, Country, Parcel, country_count }
-import ./wrapping { Rule, Wrapper, wrapper_count }
+part guide_proof
+
+import ./atlas { Atlas, Country, Parcel, can_deliver, can_deliver_via, country_count }
+import ./trip { Trip }
+import ./wrapping { Rule, Wrapper, is_admitted, rewrapped, wrapper_count }
 
 // A number of crossings, or none for what can't be done.
 type Cost = Size?
@@ -21,6 +24,7 @@ data Chart {
 }
 
 pub type Guide { pub readonly atlas: Atlas, chart: Chart }
+  claim is_improvement(@atlas, @chart, @chart)
 
 pub type Hint =
   | delivered
@@ -40,6 +44,10 @@ fn Chart.shed(self, wrapper: Wrapper, from: Country, end: Country) -> Cost {
 // The cost of shedding a layer, and then paying what `onward` asks in the country where it came
 // off.
 fn Chart.shed_then(self, wrapper: Wrapper, from: Country, onward: Costs) -> Cost {
+  claim every limit: Int {
+    is_within(result, limit) == sheds_then(self, wrapper, from, onward, limit)
+  }
+
   var best: Cost = none
   for end in Country.all {
     best = cheaper(best, plus(@shed(wrapper, from, end), onward[Int(end)]))
@@ -50,6 +58,10 @@ fn Chart.shed_then(self, wrapper: Wrapper, from: Country, onward: Costs) -> Cost
 
 // The cost of shedding two layers, the second of them on entering `end`.
 fn Chart.shed_both(self, outer: Wrapper, inner: Wrapper, from: Country, end: Country) -> Cost {
+  claim every limit: Int {
+    is_within(result, limit) == sheds_both(self, outer, inner, from, end, limit)
+  }
+
   var best: Cost = none
   for middle in Country.all {
     best = cheaper(best, plus(@shed(outer, from, middle), @shed(inner, middle, end)))
@@ -60,6 +72,10 @@ fn Chart.shed_both(self, outer: Wrapper, inner: Wrapper, from: Country, end: Cou
 
 // What's left to pay for shedding `wrapper` at `end`, after a border with this rule into `to`.
 fn Chart.shed_after(self, rule: Rule, to: Country, wrapper: Wrapper, end: Country) -> Cost {
+  claim every limit: Int {
+    is_within(result, limit) == sheds_after(self, rule, to, wrapper, end, limit)
+  }
+
   match rule {
     :open => @shed(wrapper, to, end)
     :add(given) => @shed_both(given, wrapper, to, end)
@@ -70,6 +86,10 @@ fn Chart.shed_after(self, rule: Rule, to: Country, wrapper: Wrapper, end: Countr
 
 // What's left to pay for delivering a bare gift, after a border with this rule into `to`.
 fn Chart.bare_after(self, rule: Rule, to: Country) -> Cost {
+  claim every limit: Int {
+    is_within(result, limit) == delivers_bare_after(self, rule, to, limit)
+  }
+
   match rule {
     :open => @bare[Int(to)]
     :add(given) => @shed_then(given, to, @bare)
@@ -78,8 +98,16 @@ fn Chart.bare_after(self, rule: Rule, to: Country) -> Cost {
 }
 
 fn Chart.best_shed(self, atlas: Atlas, wrapper: Wrapper, from: Country, end: Country) -> Cost {
+  claim is_best_shed(atlas, self, wrapper, from, end, result)
+
   var best: Cost = none
-  for to in Country.all {
+  for done, to in Country.all {
+    invariant every limit: Int {
+      is_within(best, limit) == any tried: Country {
+        Int(tried) < done and sheds_via(atlas, self, wrapper, from, tried, end, limit)
+      }
+    }
+
     rule = atlas.border(from, to) else continue
     best = cheaper(best, plus(1, @shed_after(rule, to, wrapper, end)))
   }
@@ -88,6 +116,8 @@ fn Chart.best_shed(self, atlas: Atlas, wrapper: Wrapper, from: Country, end: Cou
 }
 
 fn Chart.best_bare(self, atlas: Atlas, from: Country) -> Cost {
+  claim is_best_bare(atlas, self, from, result)
+
   if from == atlas.address { return 0 }
 
   var best: Cost = none
@@ -99,22 +129,37 @@ fn Chart.best_bare(self, atlas: Atlas, from: Country) -> Cost {
   best
 }
 
-// Works out each cost again, as one crossing and then what this chart says is left.
-fn Chart.improved(self, atlas: Atlas) -> Chart {
-  var next = self
-  for from in Country.all {
-    next.bare[Int(from)] = @best_bare(atlas, from)
-    for wrapper in Wrapper.all {
-      for end in Country.all {
-        next.shedding[Int(wrapper)][Int(from)][Int(end)] = @best_shed(atlas, wrapper, from, end)
-      }
-    }
+inline fn costs_by(cost_for: fn(Country) -> Cost) -> Costs {
+  var costs = impossible
+  for country in Country.all { costs[Int(country)] = cost_for(country) }
+  costs
+}
+
+fn Chart.best_sheds(self, atlas: Atlas, wrapper: Wrapper) -> [Costs; country_count] {
+  claim every from: Country, end: Country {
+    is_best_shed(atlas, self, wrapper, from, end, result[Int(from)][Int(end)])
   }
 
-  next
+  var rows = [impossible; country_count]
+  for from in Country.all {
+    rows[Int(from)] = costs_by(end => @best_shed(atlas, wrapper, from, end))
+  }
+
+  rows
+}
+
+// Works out each cost again, as one crossing and then what this chart says is left.
+fn Chart.improved(self, atlas: Atlas) -> Chart {
+  claim is_improvement(atlas, self, result)
+
+  var shedding = @shedding
+  for wrapper in Wrapper.all { shedding[Int(wrapper)] = @best_sheds(atlas, wrapper) }
+  Chart { shedding, bare: costs_by(from => @best_bare(atlas, from)) }
 }
 
 pub fn Guide.new(atlas: Atlas) -> Guide {
+  claim result.atlas == atlas
+
   // Costs only fall, and each round makes at least one more of them final, so this ends.
   var chart = Chart { shedding: [[impossible; country_count]; wrapper_count], bare: impossible }
   loop {
@@ -126,20 +171,44 @@ pub fn Guide.new(atlas: Atlas) -> Guide {
 
 // The costs of a parcel with one more layer than those that `inner` is for.
 fn Chart.wrapped(self, inner: Costs, wrapper: Wrapper) -> Costs {
-  var costs = impossible
-  for from in Country.all { costs[Int(from)] = @shed_then(wrapper, from, inner) }
-  costs
+  claim every from: Country, limit: Int {
+    is_within(result[Int(from)], limit) == sheds_then(self, wrapper, from, inner, limit)
+  }
+
+  costs_by(from => @shed_then(wrapper, from, inner))
 }
 
 // The fewest crossings that deliver the parcel, or none if nothing does.
 pub fn Guide.distance(self, parcel: Parcel) -> Size? {
+  claim every limit: Int {
+    is_within(result, limit) == can_deliver(@atlas, parcel.at, parcel.layers, limit)
+  }
+
   var costs = @chart.bare
-  for wrapper in parcel.layers { costs = @chart.wrapped(costs, wrapper) }
+  for depth, wrapper in parcel.layers {
+    invariant every from: Country, limit: Int {
+      is_within(costs[Int(from)], limit) == is_charted(@chart, from, parcel.layers[..depth], limit)
+    }
+
+    costs = @chart.wrapped(costs, wrapper)
+  }
+
+  prove every limit: Int {
+    is_charted(@chart, parcel.at, parcel.layers, limit)
+      == can_deliver(@atlas, parcel.at, parcel.layers, limit)
+  } by {
+    chart_is_exact(@atlas, @chart, parcel.at, parcel.layers, limit)
+  }
+
   costs[Int(parcel.at)]
 }
 
 // The same, for the routes that begin by crossing to `to`.
 fn Guide.distance_via(self, parcel: Parcel, to: Country) -> Cost {
+  claim every limit: Int {
+    is_within(result, limit) == can_deliver_via(@atlas, parcel.at, parcel.layers, to, limit)
+  }
+
   rule = try @atlas.border(parcel.at, to)
   if not rule.admits(parcel.layers) { return none }
 
@@ -149,13 +218,61 @@ fn Guide.distance_via(self, parcel: Parcel, to: Country) -> Cost {
 }
 
 pub fn Guide.hint(self, parcel: Parcel) -> Hint {
+  claim (result is :delivered) == (parcel.at == @atlas.address and parcel.layers.size == 0)
+
+  // No delivery is ruled out while one exists.
+  claim if result is :hopeless {
+    every limit: Int { not can_deliver(@atlas, parcel.at, parcel.layers, limit) }
+  }
+
+  // The crossing begins a delivery of just that length, and there's no shorter one.
+  claim if result is :cross(to, crossings) {
+    can_deliver_via(@atlas, parcel.at, parcel.layers, to, crossings) and every limit: Int {
+      if limit < crossings { not can_deliver(@atlas, parcel.at, parcel.layers, limit) }
+    }
+  }
+
   if @atlas.is_delivered(parcel) { return :delivered }
 
   var best: Hint = :hopeless
-  for to in Country.all {
+  for done, to in Country.all {
+    invariant best is not :delivered
+    invariant if best is :cross(chosen, fewest) {
+      can_deliver_via(@atlas, parcel.at, parcel.layers, chosen, fewest)
+    }
+
+    invariant every tried: Country, limit: Int {
+      if Int(tried) < done and can_deliver_via(@atlas, parcel.at, parcel.layers, tried, limit) {
+        best is :cross(_, fewest) and fewest <= limit
+      }
+    }
+
     crossings = @distance_via(parcel, to) else continue
     if not (best is :cross(_, fewest) and fewest <= crossings) { best = :cross(to, crossings) }
   }
 
   best
+}
+
+// A player who follows a hint is never turned back, stranded or led in a circle.
+pub fn hints_lead_home(guide: Guide, take trip: Trip) -> Bool {
+  require trip.atlas == guide.atlas
+  claim result
+
+  :cross(to, crossings) = guide.hint(trip.parcel) else return true
+  spec before = trip.parcel
+  _ = trip.cross(to) catch _ { return false }
+  prove can_deliver(guide.atlas, to, trip.parcel.layers, crossings - 1)
+
+  next = guide.hint(trip.parcel)
+  spec left = if next is :cross(_, count) { count } else { 0 }
+  prove next is not :hopeless
+  prove can_deliver(guide.atlas, to, trip.parcel.layers, left)
+  prove can_deliver_via(guide.atlas, before.at, before.layers, to, left + 1)
+  prove can_deliver(guide.atlas, before.at, before.layers, left + 1)
+  match next {
+    :delivered => crossings == 1
+    :hopeless => false
+    :cross(_, count) => count == crossings - 1
+  }
 }

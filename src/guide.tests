@@ -1,5 +1,4 @@
 import random
-import ./trip { Trip }
 
 // Follows the hints to the end, and returns how many crossings that took.
 fn follow_hints(guide: Guide, start: Parcel) -> Int? {

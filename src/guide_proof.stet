@@ -1,0 +1,362 @@
+// Why a chart that can't be improved gives the true cost of every parcel.
+//
+// The chart's cost for any parcel is one more than its cost after the best first crossing
+// (`one_crossing`). The true cost obeys the same rule, so by induction on the length of a route the
+// two are equal (`chart_is_exact`). How the chart was found doesn't matter.
+//
+// Costs are compared by asking whether they're within a limit, which turns each "cheapest" in the
+// code into an `any`.
+part of guide
+
+spec fn is_within(cost: Cost, limit: Int) -> Bool { cost is some(crossings) and crossings <= limit }
+
+spec fn sheds_then(
+  chart: Chart,
+  wrapper: Wrapper,
+  from: Country,
+  onward: Costs,
+  limit: Int,
+) -> Bool {
+  any end: Country {
+    chart.shed(wrapper, from, end) is some(spent) and is_within(onward[Int(end)], limit - spent)
+  }
+}
+
+spec fn sheds_both(
+  chart: Chart,
+  outer: Wrapper,
+  inner: Wrapper,
+  from: Country,
+  end: Country,
+  limit: Int,
+) -> Bool {
+  any middle: Country {
+    chart.shed(outer, from, middle) is some(spent)
+      and is_within(chart.shed(inner, middle, end), limit - spent)
+  }
+}
+
+spec fn sheds_after(
+  chart: Chart,
+  rule: Rule,
+  to: Country,
+  wrapper: Wrapper,
+  end: Country,
+  limit: Int,
+) -> Bool {
+  match rule {
+    :open => is_within(chart.shed(wrapper, to, end), limit)
+    :add(given) => sheds_both(chart, given, wrapper, to, end, limit)
+    :remove(taken) => taken == wrapper and to == end and limit >= 0
+    :swap(taken, given) => taken == wrapper and is_within(chart.shed(given, to, end), limit)
+  }
+}
+
+spec fn delivers_bare_after(chart: Chart, rule: Rule, to: Country, limit: Int) -> Bool {
+  match rule {
+    :open => is_within(chart.bare[Int(to)], limit)
+    :add(given) => sheds_then(chart, given, to, chart.bare, limit)
+    :remove(_) | :swap(_, _) => false
+  }
+}
+
+spec fn sheds_via(
+  atlas: Atlas,
+  chart: Chart,
+  wrapper: Wrapper,
+  from: Country,
+  to: Country,
+  end: Country,
+  limit: Int,
+) -> Bool {
+  atlas.border(from, to) is some(rule) and sheds_after(chart, rule, to, wrapper, end, limit - 1)
+}
+
+spec fn is_best_shed(
+  atlas: Atlas,
+  chart: Chart,
+  wrapper: Wrapper,
+  from: Country,
+  end: Country,
+  cost: Cost,
+) -> Bool {
+  every limit: Int {
+    is_within(cost, limit)
+      == any to: Country { sheds_via(atlas, chart, wrapper, from, to, end, limit) }
+  }
+}
+
+spec fn is_best_bare(atlas: Atlas, chart: Chart, from: Country, cost: Cost) -> Bool {
+  every limit: Int {
+    is_within(cost, limit)
+      == ((from == atlas.address and limit >= 0) or any to: Country {
+        atlas.border(from, to) is some(rule) and delivers_bare_after(chart, rule, to, limit - 1)
+      })
+  }
+}
+
+// Each cost in `next` is the best of one crossing, and then what `chart` says is left.
+spec fn is_improvement(atlas: Atlas, chart: Chart, next: Chart) -> Bool {
+  (every wrapper: Wrapper, from: Country, end: Country {
+    is_best_shed(atlas, chart, wrapper, from, end, next.shed(wrapper, from, end))
+  }) and every from: Country { is_best_bare(atlas, chart, from, next.bare[Int(from)]) }
+}
+
+// Whether the chart's costs for these layers, outermost first, add up to at most `limit`.
+spec fn is_charted(chart: Chart, at: Country, layers: [Wrapper], limit: Int) -> Bool {
+  claim if result { limit >= 0 }
+
+  outermost = layers.last() else return is_within(chart.bare[Int(at)], limit)
+  any end: Country {
+    chart.shed(outermost, at, end) is some(spent)
+      and is_charted(chart, end, layers[..layers.size - 1], limit - spent)
+  }
+}
+
+spec fn is_charted_via(
+  atlas: Atlas,
+  chart: Chart,
+  at: Country,
+  layers: [Wrapper],
+  to: Country,
+  limit: Int,
+) -> Bool {
+  atlas.border(at, to) is some(rule)
+    and is_admitted(rule, layers)
+    and is_charted(chart, to, rewrapped(rule, layers), limit - 1)
+}
+
+proof fn more_is_enough(chart: Chart, at: Country, layers: [Wrapper], limit: Int, more: Int) {
+  require limit <= more
+  claim if is_charted(chart, at, layers, limit) { is_charted(chart, at, layers, more) }
+  decreases layers.size
+
+  if layers.last() is some(outermost) {
+    under = layers[..layers.size - 1]
+    prove every end: Country {
+      if chart.shed(outermost, at, end) is some(spent)
+          and is_charted(chart, end, under, limit - spent) {
+        is_charted(chart, end, under, more - spent)
+      }
+    } by {
+      if chart.shed(outermost, at, end) is some(spent) {
+        more_is_enough(chart, end, under, limit - spent, more - spent)
+      }
+    }
+  }
+}
+
+// A way to shed one layer, and a way to deliver what's under it, make a way to deliver both.
+proof fn add_layer(
+  chart: Chart,
+  at: Country,
+  under: [Wrapper],
+  outermost: Wrapper,
+  end: Country,
+  spent: Int,
+  limit: Int,
+) {
+  require is_within(chart.shed(outermost, at, end), spent),
+    is_charted(chart, end, under, limit - spent)
+  claim is_charted(chart, at, under + [outermost], limit)
+
+  if chart.shed(outermost, at, end) is some(least) {
+    more_is_enough(chart, end, under, limit - spent, limit - least)
+  }
+
+  prove (under + [outermost])[..under.size] == under
+}
+
+// Where the chart's best way to deliver `under + [outermost]` sheds that layer, and at what cost.
+spec fn first_leg(
+  chart: Chart,
+  at: Country,
+  under: [Wrapper],
+  outermost: Wrapper,
+  limit: Int,
+) -> (Country, Int) {
+  require is_charted(chart, at, under + [outermost], limit)
+  claim chart.shed(outermost, at, result.0) is some(spent) and spent == result.1
+  claim is_charted(chart, result.0, under, limit - result.1)
+
+  prove (under + [outermost])[..under.size] == under
+
+  end = Country.all.first_where(
+    end => chart.shed(outermost, at, end) is some(spent)
+      and is_charted(chart, end, under, limit - spent)
+  ) else at
+  (end, chart.shed(outermost, at, end) else 0)
+}
+
+// A way to shed the outermost layer after a border, and a way on from there, make one delivery.
+proof fn join_after(
+  chart: Chart,
+  rule: Rule,
+  to: Country,
+  under: [Wrapper],
+  outermost: Wrapper,
+  end: Country,
+  spent: Int,
+  limit: Int,
+) {
+  require sheds_after(chart, rule, to, outermost, end, spent)
+  require is_charted(chart, end, under, limit - spent)
+  claim is_admitted(rule, under + [outermost])
+  claim is_charted(chart, to, rewrapped(rule, under + [outermost]), limit)
+
+  prove (under + [outermost])[..under.size] == under
+
+  match rule {
+    :open => add_layer(chart, to, under, outermost, end, spent, limit)
+    :remove(_) => more_is_enough(chart, end, under, limit - spent, limit)
+    :swap(_, given) => add_layer(chart, to, under, given, end, spent, limit)
+    :add(given) => prove every middle: Country {
+      if chart.shed(given, to, middle) is some(first)
+          and is_within(chart.shed(outermost, middle, end), spent - first) {
+        is_charted(chart, to, under + [outermost] + [given], limit)
+      }
+    } by {
+      if chart.shed(given, to, middle) is some(first)
+          and is_within(chart.shed(outermost, middle, end), spent - first) {
+        add_layer(chart, middle, under, outermost, end, spent - first, limit - first)
+        add_layer(chart, to, under + [outermost], given, middle, first, limit)
+      }
+    }
+  }
+}
+
+// The chart's cost for a wrapped parcel is met by some first crossing.
+proof fn has_first_crossing(
+  atlas: Atlas,
+  chart: Chart,
+  at: Country,
+  under: [Wrapper],
+  outermost: Wrapper,
+  limit: Int,
+) {
+  require is_improvement(atlas, chart, chart), is_charted(chart, at, under + [outermost], limit)
+  claim any to: Country {
+    is_charted_via(atlas, chart, at, under + [outermost], to, limit)
+  }
+
+  (end, spent) = first_leg(chart, at, under, outermost, limit)
+  prove is_best_shed(atlas, chart, outermost, at, end, chart.shed(outermost, at, end))
+  prove is_within(chart.shed(outermost, at, end), spent)
+  if Country.all.first_where(to => sheds_via(atlas, chart, outermost, at, to, end, spent))
+        is some(to)
+      and atlas.border(at, to) is some(rule) {
+    join_after(chart, rule, to, under, outermost, end, spent - 1, limit - 1)
+    prove is_charted_via(atlas, chart, at, under + [outermost], to, limit)
+  }
+}
+
+proof fn shed_by_crossing(
+  atlas: Atlas,
+  chart: Chart,
+  at: Country,
+  under: [Wrapper],
+  outermost: Wrapper,
+  to: Country,
+  end: Country,
+  spent: Int,
+  limit: Int,
+) {
+  require is_improvement(atlas, chart, chart), 0 <= spent <= Int.max_value()
+  require sheds_via(atlas, chart, outermost, at, to, end, spent),
+    is_charted(chart, end, under, limit - spent)
+  claim is_charted(chart, at, under + [outermost], limit)
+
+  prove is_best_shed(atlas, chart, outermost, at, end, chart.shed(outermost, at, end))
+
+  add_layer(chart, at, under, outermost, end, spent, limit)
+}
+
+// No first crossing beats the chart's cost for a wrapped parcel.
+proof fn no_better_crossing(
+  atlas: Atlas,
+  chart: Chart,
+  at: Country,
+  under: [Wrapper],
+  outermost: Wrapper,
+  to: Country,
+  limit: Int,
+) {
+  require is_improvement(atlas, chart, chart),
+    is_charted_via(atlas, chart, at, under + [outermost], to, limit)
+  claim is_charted(chart, at, under + [outermost], limit)
+
+  prove (under + [outermost])[..under.size] == under
+
+  if atlas.border(at, to) is some(rule) {
+    match rule {
+      :open => {
+        (end, spent) = first_leg(chart, to, under, outermost, limit - 1)
+        shed_by_crossing(atlas, chart, at, under, outermost, to, end, 1 + spent, limit)
+      }
+      :add(given) => {
+        (middle, first) = first_leg(chart, to, under + [outermost], given, limit - 1)
+        (end, second) = first_leg(chart, middle, under, outermost, limit - 1 - first)
+        shed_by_crossing(atlas, chart, at, under, outermost, to, end, 1 + first + second, limit)
+      }
+      :remove(_) => shed_by_crossing(atlas, chart, at, under, outermost, to, to, 1, limit)
+      :swap(_, given) => {
+        (end, spent) = first_leg(chart, to, under, given, limit - 1)
+        shed_by_crossing(atlas, chart, at, under, outermost, to, end, 1 + spent, limit)
+      }
+    }
+  }
+}
+
+proof fn bare_crossing(atlas: Atlas, chart: Chart, at: Country, to: Country, limit: Int) {
+  claim is_charted_via(atlas, chart, at, [], to, limit)
+    == (atlas.border(at, to) is some(rule) and delivers_bare_after(chart, rule, to, limit - 1))
+}
+
+proof fn one_crossing(atlas: Atlas, chart: Chart, at: Country, layers: [Wrapper], limit: Int) {
+  require is_improvement(atlas, chart, chart), 0 <= limit <= Int.max_value()
+  claim is_charted(chart, at, layers, limit)
+    == ((at == atlas.address and layers.size == 0)
+      or any to: Country { is_charted_via(atlas, chart, at, layers, to, limit) })
+
+  if layers.last() is some(outermost) {
+    under = layers[..layers.size - 1]
+    prove layers == under + [outermost]
+    if is_charted(chart, at, layers, limit) {
+      has_first_crossing(atlas, chart, at, under, outermost, limit)
+    }
+
+    if Country.all.first_where(to => is_charted_via(atlas, chart, at, layers, to, limit))
+        is some(to) {
+      no_better_crossing(atlas, chart, at, under, outermost, to, limit)
+    }
+  } else {
+    prove is_best_bare(atlas, chart, at, chart.bare[Int(at)])
+    prove is_charted(chart, at, layers, limit) == is_within(chart.bare[Int(at)], limit)
+    prove every to: Country {
+      is_charted_via(atlas, chart, at, layers, to, limit)
+        == (atlas.border(at, to) is some(rule) and delivers_bare_after(chart, rule, to, limit - 1))
+    } by {
+      bare_crossing(atlas, chart, at, to, limit)
+    }
+  }
+}
+
+proof fn chart_is_exact(atlas: Atlas, chart: Chart, at: Country, layers: [Wrapper], limit: Int) {
+  require is_improvement(atlas, chart, chart), limit <= Int.max_value()
+  claim is_charted(chart, at, layers, limit) == can_deliver(atlas, at, layers, limit)
+  decreases max(limit + 1, 0)
+
+  if limit >= 0 {
+    one_crossing(atlas, chart, at, layers, limit)
+    prove every to: Country {
+      if atlas.border(at, to) is some(rule) {
+        is_charted(chart, to, rewrapped(rule, layers), limit - 1)
+          == can_deliver(atlas, to, rewrapped(rule, layers), limit - 1)
+      }
+    } by {
+      if atlas.border(at, to) is some(rule) {
+        chart_is_exact(atlas, chart, to, rewrapped(rule, layers), limit - 1)
+      }
+    }
+  }
+}
