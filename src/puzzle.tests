@@ -1,0 +1,5 @@
+test "a parcel that can't be delivered makes no puzzle" {
+  atlas = Atlas(:bobbin, [(:ambry, :bobbin, :remove(:felt))])
+  expect Puzzle.of("", "", atlas, Parcel { at: :ambry, layers: [:paper] }) is none
+  expect Puzzle.of("", "", atlas, Parcel { at: :ambry, layers: [:felt] })?.par == 1
+}
