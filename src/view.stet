@@ -1,0 +1,70 @@
+// Puts parcels and maps into words. Each function returns whole lines, with no newline at the end.
+import unicode
+import ./atlas { Atlas, Country, Parcel }
+import ./wrapping { Rule, Wrapper }
+
+const line_width = 78
+
+// A stop shows this many of the outermost layers, and counts the rest.
+const layers_at_a_stop = 24
+
+// Joins the words with spaces, in lines that all begin with `indent`.
+pub fn fill(words: [Text], indent: Str = "") -> Text {
+  var lines = List<Text>()
+  for word in words {
+    if edit lines.last() is some(line) and line.size + 1 + word.size <= line_width {
+      line.add(" {word}")
+    } else {
+      lines.push("{indent}{word}")
+    }
+  }
+
+  lines.join("\n")
+}
+
+pub fn paragraph(text: Str) -> Text { fill(text.words().map(word => copy word)) }
+
+pub fn effect(rule: Rule) -> Text {
+  match rule {
+    :open => "waves it through"
+    :add(given) => "adds {given.name}"
+    :remove(taken) => "takes off {taken.name}"
+    :swap(taken, given) => "swaps {taken.name} for {given.name}"
+  }
+}
+
+// Draws up to `shown` layers from the outside in, as in "felt > paper > GIFT (2 layers)".
+pub fn layers(wrappers: [Wrapper], shown: Size = layers_at_a_stop) -> Text {
+  var words = wrappers.last_items(shown).reversed().map(wrapper => "{wrapper.name} >")
+  if wrappers.size > shown { words.push("...{wrappers.size - shown} more... >") }
+  count = if wrappers.is_empty() { "bare" } else { wrappers.size.with_noun("layer", "layers") }
+  words.push("GIFT ({count})")
+  fill(words, indent: "    ")
+}
+
+// The borders that lead on from where the parcel is, and which of them would refuse it.
+pub fn exits(atlas: Atlas, parcel: Parcel) -> Text {
+  var rows = List<List<Text>>()
+  for (to, rule) in atlas.exits(parcel.at) {
+    var row: List<Text> = ["  {to.title}", effect(rule)]
+    if not rule.admits(parcel.layers) { row.push("(would refuse it)") }
+    rows.push(row)
+  }
+
+  "From {parcel.at.title}, bound for {atlas.address.title}:\n{columns(rows)}"
+}
+
+pub fn map(atlas: Atlas, at: Country) -> Text {
+  var rows = List<List<Text>>()
+  for from in Country.all {
+    for index, (to, rule) in atlas.exits(from) {
+      marker = if from == at { "*" } else { " " }
+      label = if index == 0 { "{marker} {from.title}" } else { "" }
+      rows.push([label, "-> {to.title}", effect(rule)])
+    }
+  }
+
+  "Borders go one way. The parcel is in {at.title}, and its address is {atlas.address.title}.\n{columns(rows)}"
+}
+
+pub fn columns(rows: [List<Text>]) -> Text { unicode.format_table(rows, []).trim_end() }
