@@ -1,0 +1,40 @@
+test "every start of a country's name means that country, and no command" {
+  country = each(Country.all)
+  for size in 1..=country.title.size {
+    expect parse(country.title.first_bytes(size)) == :go([country])
+  }
+}
+
+test "a line may name a whole route" {
+  expect parse("  b, CRUET\tdoi ") == :go([:bobbin, :cruet, :doily])
+  expect parse("go g") == :go([:grommet])
+}
+
+test "commands" {
+  expect parse("") == :look
+  expect parse("Hint") == :hint
+  expect parse("u") == :undo(1)
+  expect parse("undo 12") == :undo(12)
+  expect parse("play 3") == :play(3)
+}
+
+test "lines that make no sense are refused whole" {
+  line = each(
+    "b atlantis",
+    "bobbins",
+    "go",
+    "hint b",
+    "undo 0",
+    "undo -1",
+    "undo 1 2",
+    "play",
+    "play 99999999999999999999",
+  )
+  expect parse(line) fails Misread { .. }
+}
+
+test "no line panics, or gets a control character echoed" (line: Text) {
+  _ = parse(line) catch e {
+    expect not e.message.char_list().any(c => c.is_unsafe_to_print())
+  }
+}
