@@ -1,0 +1,170 @@
+// A sitting at the post office: takes the player's commands, and returns what to print.
+import ./atlas { Country }
+import ./command { Command }
+import ./mailbag
+import ./puzzle { Puzzle }
+import ./trip { Refusal, Trip }
+import ./view
+
+pub const welcome = """
+  WRAPPED AT EVERY BORDER
+  Get the gift to its address with nothing left around it. Borders look only at
+  the outermost layer. Type a country's name or initial to go there, or "help".
+  """
+
+const help = """
+  Deliver the gift to its address with no layers left. A border that takes off
+  or swaps a wrapper admits the parcel only if that wrapper is outermost.
+
+    Bobbin, or b  cross into a neighboring country
+    b c d         cross several borders in a row
+    hint, h       the next crossing of a shortest delivery, if there is one
+    undo, u [N]   take back the last crossing, or the last N
+    restart       take them all back
+    look          where the parcel is, and the ways on (an empty line does too)
+    layers, l     every layer, however many there are
+    map, m        every border
+    list          the puzzles
+    play N        start puzzle N
+    next, n       start the next puzzle
+    quit, q       leave the post office
+  """
+
+pub type Game { number: Int, puzzle: Puzzle, trip: Trip }
+  // The hints are for the atlas that the parcel is on.
+  claim @trip.atlas == @puzzle.guide.atlas
+
+fn Game.new(number: Int, puzzle: Puzzle) -> Game {
+  Game { number, puzzle, trip: Trip(puzzle.guide.atlas, puzzle.start) }
+}
+
+// Returns none if no puzzle has that number.
+pub fn Game.numbered(number: Int) -> Game? {
+  if 1 <= number <= mailbag.puzzles.size { Game(number, mailbag.puzzles[number - 1]) } else { none }
+}
+
+pub fn Game.introduction(self) -> Text {
+  [
+    "== Puzzle {@number}: {@puzzle.title} ==",
+    view.paragraph(@puzzle.story),
+    "It can be done in {crossings(@puzzle.par)}.\n",
+    view.map(@trip.atlas, @trip.parcel.at),
+    "\n{@look()}",
+  ].join("\n")
+}
+
+pub fn Game.respond(edit self, command: Command) -> Text {
+  match command {
+    :go(route) => @go(route)
+    :hint => @hint()
+    :undo(count) => @undo(count)
+    :restart => {
+      @trip = Trip(@trip.atlas, @puzzle.start)
+      "Returned to sender.\n{@look()}"
+    }
+    :look => @look()
+    :layers => view.layers(@trip.parcel.layers, shown: @trip.parcel.layers.size)
+    :map => view.map(@trip.atlas, @trip.parcel.at)
+    :list => list()
+    :play(number) => @play(number)
+    :next => @play(@number + 1)
+    :help => help
+    :quit => "The post office is closed. Goodbye!"
+  }
+}
+
+fn crossings(count: Int) -> Text { count.with_noun("crossing", "crossings") }
+
+fn list() -> Text {
+  var rows = List<List<Text>>()
+  for index, puzzle in mailbag.puzzles {
+    rows.push(["  {index + 1}", puzzle.title, crossings(puzzle.par)])
+  }
+
+  view.columns(rows)
+}
+
+fn Game.play(edit self, number: Int) -> Text {
+  self = Game.numbered(number)
+    else return "The puzzles go from 1 to {mailbag.puzzles.size}. Try \"list\"."
+  @introduction()
+}
+
+fn Game.look(self) -> Text {
+  "The parcel is in {@trip.parcel.at.title}:\n{view.layers(@trip.parcel.layers)}\n{@outlook()}"
+}
+
+// What the player can do from here.
+fn Game.outlook(self) -> Text {
+  if not @trip.is_delivered() { return view.exits(@trip.atlas, @trip.parcel) }
+
+  verdict = if @trip.length() == @puzzle.par {
+    "Nobody could do it in fewer."
+  } else {
+    "It can be done in {@puzzle.par}."
+  }
+
+  onward = if @number < mailbag.puzzles.size {
+    "Type \"next\" for another parcel."
+  } else {
+    "That was the last puzzle."
+  }
+
+  "Delivered, bare, in {crossings(@trip.length())}! {verdict}\n{onward}"
+}
+
+// Crosses each border in turn, and stops at the first that refuses.
+fn Game.go(edit self, route: [Country]) -> Text {
+  var lines = List<Text>()
+  for index, to in route {
+    rule = @trip.cross(to) catch refusal {
+      lines.push(explain(refusal, @trip, to))
+      if index + 1 < route.size { lines.push("The rest of that route is called off.") }
+      break
+    }
+
+    lines.push("The border into {to.title} {view.effect(rule)}.")
+    lines.push(view.layers(@trip.parcel.layers))
+    if to == @trip.atlas.address and not @trip.is_delivered() {
+      lines.push("This is the address, but nobody will sign for it while it's wrapped.")
+    }
+  }
+
+  lines.push(@outlook())
+  lines.join("\n")
+}
+
+fn explain(refusal: Refusal, trip: Trip, to: Country) -> Text {
+  match refusal {
+    :already_delivered => "The gift has arrived, and is staying in {trip.parcel.at.title}."
+    :no_border => "No border leads from {trip.parcel.at.title} to {to.title}."
+    :needs(wrapper) => {
+      found = if trip.parcel.layers.last() is some(outermost) {
+        outermost.name
+      } else {
+        "a bare gift"
+      }
+
+      "Refused! The border into {to.title} admits only {wrapper.name}, and sees {found}."
+    }
+  }
+}
+
+fn Game.undo(edit self, count: Int) -> Text {
+  if @trip.length() == 0 { return "There's nothing to undo." }
+  if count > @trip.length() {
+    return "The parcel has made only {crossings(@trip.length())}."
+  }
+
+  for _ in 0..count { @trip.undo() }
+  "Took back {crossings(count)}.\n{@look()}"
+}
+
+fn Game.hint(self) -> Text {
+  match @puzzle.guide.hint(@trip.parcel) {
+    :delivered => "The gift has already been delivered."
+    :hopeless => "Hint: no bare delivery exists from here, by any route."
+    :cross(to, left) =>
+      "Hint: go to {to.title}. The shortest delivery from here takes {crossings(left)}."
+  }
+}

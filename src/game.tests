@@ -1,0 +1,76 @@
+fn started(number: Int) -> Game { Game.numbered(number) else panic("there's such a puzzle") }
+
+fn Game.say(edit self, line: Str) -> Text { @respond(command.parse(line)) }
+
+test "each stop on a route shows its layers, and a wrapped arrival doesn't count" {
+  var game = started(1)
+  expect game.say("b d") == """
+    The border into Bobbin adds oilcloth.
+        oilcloth > GIFT (1 layer)
+    The border into Doily waves it through.
+        oilcloth > GIFT (1 layer)
+    This is the address, but nobody will sign for it while it's wrapped.
+    From Doily, bound for Doily:
+      Bobbin  waves it through
+    """
+  expect game.say("b c d").contains("Delivered, bare, in 5 crossings! It can be done in 3.")
+  expect game.say("b").starts_with("The gift has arrived, and is staying in Doily.")
+  expect game.say("hint") == "The gift has already been delivered."
+}
+
+test "a route stops at the first refusal" {
+  var game = started(2)
+  expect game.say("c d a").contains("""
+    Refused! The border into Doily admits only felt, and sees burlap.
+    The rest of that route is called off.
+    From Cruet
+    """)
+  expect game.say("e").starts_with("No border leads from Cruet to Etui.\nFrom Cruet")
+  expect game.trip.length() == 1
+  _ = game.say("play 3")
+  expect game.say("d")
+    .starts_with("Refused! The border into Doily admits only burlap, and sees a bare gift.")
+}
+
+test "typing what each hint says delivers every puzzle in par" {
+  var game = started(each(1..=mailbag.puzzles.size))
+  for left in reverse 1..game.puzzle.par + 1 {
+    hint = game.say("hint")
+    expect hint.ends_with("takes {crossings(left)}.")
+    reply = game.say(hint.trim_prefix("Hint: go to ").cut('.').0)
+    expect reply.contains("Nobody could do it in fewer.") == (left == 1)
+  }
+}
+
+test "a hint says when no delivery is left" {
+  var game = started(2)
+  _ = game.say("b c d")
+  expect game.say("hint").starts_with("Hint: no bare delivery exists from here")
+}
+
+test "undo and restart" {
+  var game = started(4)
+  start = game.say("look")
+  expect game.say("undo") == "There's nothing to undo."
+  _ = game.say("b c a")
+  expect game.say("undo 4") == "The parcel has made only 3 crossings."
+  expect game.say("undo 3") == "Took back 3 crossings.\n{start}"
+  _ = game.say("d e")
+  expect game.say("restart") == "Returned to sender.\n{start}"
+  expect game.trip.length() == 0
+}
+
+test "a deep parcel is summed up at a stop, and listed whole on request" {
+  var game = started(4)
+  _ = game.say("b c a ".repeat(10))
+  expect game.say("look").contains("paper > ...8 more... >\n    GIFT (32 layers)")
+  expect game.say("layers").count("paper") == 32
+}
+
+test "choosing a puzzle" {
+  var game = started(1)
+  expect game.say("list").lines().size == 8
+  expect game.say("next").starts_with("== Puzzle 2: Marmalade")
+  expect game.say("play 9") == "The puzzles go from 1 to 8. Try \"list\"."
+  expect game.number == 2
+}
