@@ -163,8 +163,26 @@ fn Game.undo(edit self, count: Int) -> Text {
 fn Game.hint(self) -> Text {
   match @puzzle.guide.hint(@trip.parcel) {
     :delivered => "The gift has already been delivered."
-    :hopeless => "Hint: no bare delivery exists from here, by any route."
+    :hopeless => {
+      count = @undos_to_recover()
+      "Hint: no bare delivery exists from here, by any route.\nType \"undo {count}\" to go back to the last stop that had one."
+    }
     :cross(to, left) =>
       "Hint: go to {to.title}. The shortest delivery from here takes {crossings(left)}."
   }
+}
+
+// The fewest undos that make a hopeless parcel deliverable again. Every puzzle starts deliverable,
+// and a hopeless parcel stays hopeless wherever it goes, so a binary search finds the turning
+// point.
+fn Game.undos_to_recover(self) -> Int {
+  var too_few = 0, enough = @trip.length()
+  while enough - too_few > 1 {
+    count = (too_few + enough) / 2
+    var earlier = copy @trip
+    for _ in 0..count { earlier.undo() }
+    if @puzzle.guide.distance(earlier.parcel) is none { too_few = count } else { enough = count }
+  }
+
+  enough
 }

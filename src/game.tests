@@ -1,3 +1,5 @@
+import random
+
 fn started(number: Int) -> Game { Game.numbered(number) else panic("there's such a puzzle") }
 
 fn Game.say(edit self, line: Str) -> Text { @respond(command.parse(line)) }
@@ -42,10 +44,29 @@ test "typing what each hint says delivers every puzzle in par" {
   }
 }
 
-test "a hint says when no delivery is left" {
+test "a hint says when no delivery is left, and how far back one was" {
   var game = started(2)
-  _ = game.say("b c d")
-  expect game.say("hint").starts_with("Hint: no bare delivery exists from here")
+  _ = game.say("c a c a")  // Nothing can take off a second layer of burlap.
+  expect game.say("hint") == """
+    Hint: no bare delivery exists from here, by any route.
+    Type "undo 2" to go back to the last stop that had one.
+    """
+}
+
+test "the undo that a hint suggests is just enough, after any walk" (seed: u32) {
+  var rng = random.new(seed), game = started(rng.between(1, mailbag.puzzles.size))
+  for _ in 0..rng.below(40) {
+    (to, _) = rng.choice(game.trip.atlas.exits(game.trip.parcel.at)) else break
+    _ = game.respond(:go([to]))
+  }
+
+  (_, some(advice)) = game.say("hint").cut_text("Type \"undo ") else return
+  for _ in 0..(advice.cut('"').0.to_int() else panic("a count follows")) {
+    expect game.say("hint").contains("no bare delivery")
+    _ = game.say("undo")
+  }
+
+  expect game.say("hint").starts_with("Hint: go to")
 }
 
 test "undo and restart" {
