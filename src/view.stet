@@ -51,6 +51,10 @@ pub fn exits(atlas: Atlas, parcel: Parcel) -> Text {
     rows.push(row)
   }
 
+  if rows.is_empty() {
+    return "No border leads out of {parcel.at.title}. Try \"undo\"."
+  }
+
   "From {parcel.at.title}, bound for {atlas.address.title}:\n{columns(rows)}"
 }
 

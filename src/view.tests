@@ -27,6 +27,11 @@ test "exits say which borders would refuse the parcel" {
     """
 }
 
+test "a dead end says so" {
+  expect exits(crossroads, Parcel { at: :cruet, layers: [:felt] })
+    == "No border leads out of Cruet. Try \"undo\"."
+}
+
 test "the map lists every border" {
   expect map(crossroads, :bobbin) == """
     Borders go one way. The parcel is in Bobbin, and its address is Cruet.
