@@ -13,6 +13,7 @@ pub type Command =
   | list
   | play(number: Int)
   | next
+  | surprise(number: Int?)
   | help
   | quit
 
@@ -36,6 +37,8 @@ pub fn parse(line: Str) -> Command {
   match first {
     "undo" | "u" => :undo(if rest.is_empty() { 1 } else { number(rest, example: "undo 3") })
     "play" => :play(number(rest, example: "play 2"))
+    "surprise" =>
+      :surprise(if rest.is_empty() { none } else { number(rest, example: "surprise 42") })
     "go" => :go(route(rest))
     else => :go(route(words))
   }

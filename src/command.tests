@@ -16,6 +16,8 @@ test "commands" {
   expect parse("u") == :undo(1)
   expect parse("undo 12") == :undo(12)
   expect parse("play 3") == :play(3)
+  expect parse("surprise") == :surprise(none)
+  expect parse("surprise 42") == :surprise(42)
 }
 
 test "lines that make no sense are refused whole" {

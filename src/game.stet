@@ -3,6 +3,7 @@ import ./atlas { Country }
 import ./command { Command }
 import ./mailbag
 import ./puzzle { Puzzle }
+import ./surprise
 import ./trip { Refusal, Trip }
 import ./view
 
@@ -27,25 +28,38 @@ const help = """
     list          the puzzles
     play N        start puzzle N
     next, n       start the next puzzle
+    surprise [N]  start a made-up puzzle; the same N gives the same one
     quit, q       leave the post office
   """
 
-pub type Game { number: Int, puzzle: Puzzle, trip: Trip }
+// Where a puzzle came from, which decides its heading and what comes next.
+type Source = numbered(Int) | surprise(Int)
+
+pub type Game { source: Source, puzzle: Puzzle, trip: Trip }
   // The hints are for the atlas that the parcel is on.
   claim @trip.atlas == @puzzle.guide.atlas
 
-fn Game.new(number: Int, puzzle: Puzzle) -> Game {
-  Game { number, puzzle, trip: Trip(puzzle.guide.atlas, puzzle.start) }
+fn Game.new(source: Source, puzzle: Puzzle) -> Game {
+  Game { source, puzzle, trip: Trip(puzzle.guide.atlas, puzzle.start) }
 }
 
 // Returns none if no puzzle has that number.
 pub fn Game.numbered(number: Int) -> Game? {
-  if 1 <= number <= mailbag.puzzles.size { Game(number, mailbag.puzzles[number - 1]) } else { none }
+  if 1 <= number <= mailbag.puzzles.size {
+    Game(:numbered(number), mailbag.puzzles[number - 1])
+  } else {
+    none
+  }
 }
 
 pub fn Game.introduction(self) -> Text {
+  heading = match @source {
+    :numbered(number) => "Puzzle {number}"
+    :surprise(number) => "Surprise {number}"
+  }
+
   [
-    "== Puzzle {@number}: {@puzzle.title} ==",
+    "== {heading}: {@puzzle.title} ==",
     view.paragraph(@puzzle.story),
     "It can be done in {crossings(@puzzle.par)}.\n",
     view.map(@trip.atlas, @trip.parcel.at),
@@ -67,7 +81,12 @@ pub fn Game.respond(edit self, command: Command) -> Text {
     :map => view.map(@trip.atlas, @trip.parcel.at)
     :list => list()
     :play(number) => @play(number)
-    :next => @play(@number + 1)
+    :next => if @source is :numbered(number) and number < mailbag.puzzles.size {
+      @play(number + 1)
+    } else {
+      @surprise(none)
+    }
+    :surprise(number) => @surprise(number)
     :help => help
     :quit => "The post office is closed. Goodbye!"
   }
@@ -90,6 +109,12 @@ fn Game.play(edit self, number: Int) -> Text {
   @introduction()
 }
 
+fn Game.surprise(edit self, chosen: Int?) -> Text {
+  number = chosen else (1 + Random.below(99_999))  // A short number is easy to pass on.
+  self = Game(:surprise(number), surprise.puzzle(number))
+  @introduction()
+}
+
 fn Game.look(self) -> Text {
   "The parcel is in {@trip.parcel.at.title}:\n{view.layers(@trip.parcel.layers)}\n{@outlook()}"
 }
@@ -104,13 +129,7 @@ fn Game.outlook(self) -> Text {
     "It can be done in {@puzzle.par}."
   }
 
-  onward = if @number < mailbag.puzzles.size {
-    "Type \"next\" for another parcel."
-  } else {
-    "That was the last puzzle."
-  }
-
-  "Delivered, bare, in {crossings(@trip.length())}! {verdict}\n{onward}"
+  "Delivered, bare, in {crossings(@trip.length())}! {verdict}\nType \"next\" for another parcel."
 }
 
 // Crosses each border in turn, and stops at the first that refuses.

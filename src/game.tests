@@ -34,14 +34,18 @@ test "a route stops at the first refusal" {
     .starts_with("Refused! The border into Doily admits only burlap, and sees a bare gift.")
 }
 
-test "typing what each hint says delivers every puzzle in par" {
-  var game = started(each(1..=mailbag.puzzles.size))
+fn follow_hints(edit game: Game) {
   for left in reverse 1..game.puzzle.par + 1 {
     hint = game.say("hint")
     expect hint.ends_with("takes {crossings(left)}.")
     reply = game.say(hint.trim_prefix("Hint: go to ").cut('.').0)
     expect reply.contains("Nobody could do it in fewer.") == (left == 1)
   }
+}
+
+test "typing what each hint says delivers every puzzle in par" {
+  var game = started(each(1..=mailbag.puzzles.size))
+  follow_hints(edit game)
 }
 
 test "a hint says when no delivery is left, and how far back one was" {
@@ -93,5 +97,18 @@ test "choosing a puzzle" {
   expect game.say("list").lines().size == 8
   expect game.say("next").starts_with("== Puzzle 2: Marmalade")
   expect game.say("play 9") == "The puzzles go from 1 to 8. Try \"list\"."
-  expect game.number == 2
+  expect game.source == :numbered(2)
+}
+
+test "after the last puzzle come surprises" {
+  var game = started(mailbag.puzzles.size)
+  expect game.say("next").starts_with("== Surprise ")
+  expect game.say("next").starts_with("== Surprise ")
+}
+
+test "typing what each hint says delivers a surprise in par" {
+  var game = started(1)
+  number = each(1, 42, Int.max_value())
+  expect game.say("surprise {number}").starts_with("== Surprise {number}: ")
+  follow_hints(edit game)
 }
