@@ -36,7 +36,10 @@ pub fn effect(rule: Rule) -> Text {
 // Draws up to `shown` layers from the outside in, as in "felt > paper > GIFT (2 layers)".
 pub fn layers(wrappers: [Wrapper], shown: Size = layers_at_a_stop) -> Text {
   var words = wrappers.last_items(shown).reversed().map(wrapper => "{wrapper.name} >")
-  if wrappers.size > shown { words.push("...{wrappers.size - shown} more... >") }
+  if wrappers.size > shown {
+    words.push("...{(wrappers.size - shown).with_commas()} more... >")
+  }
+
   count = if wrappers.is_empty() { "bare" } else { wrappers.size.with_noun("layer", "layers") }
   words.push("GIFT ({count})")
   fill(words, indent: "    ")
