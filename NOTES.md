@@ -18,3 +18,18 @@ SPEC.md is a short brief. These are the readings that were chosen.
 5. A refused crossing changes nothing, and undo gives me back exactly the parcel that I had.
 6. Every puzzle that I'm offered can be solved.
 7. The layers that I'm shown at each stop are the ones on my parcel, in their order.
+
+## Other rules
+- A wrapped parcel may pass through its address. A bare arrival ends the trip, though it can still
+  be undone.
+- A route on one line stops at the first refusal, and keeps the crossings before it. A line with a
+  word that can't be read does nothing.
+- Names and commands may be in any case, and any start of a country's name will do.
+- A stop shows the outermost 24 layers and counts the rest. `layers` shows them all.
+- Undoing more crossings than were made is refused. Undone crossings don't count toward the total,
+  and hints are free.
+- Of two equally short deliveries, a hint picks the neighbor that's first in the alphabet.
+- A surprise has seven countries and takes 12 to 30 crossings. `surprise N` always gives the same
+  puzzle for the same N. `next` gives a random one after the last puzzle, or after a surprise.
+- The game exits with 0 at `quit` or the end of its input, 1 if the input can't be read, and 2 for a
+  wrong command line.
