@@ -236,11 +236,6 @@ pub fn Guide.hint(self, parcel: Parcel) -> Hint {
 
   var best: Hint = :hopeless
   for done, to in Country.all {
-    invariant best is not :delivered
-    invariant if best is :cross(chosen, fewest) {
-      can_deliver_via(@atlas, parcel.at, parcel.layers, chosen, fewest)
-    }
-
     invariant every tried: Country, limit: Int {
       if Int(tried) < done and can_deliver_via(@atlas, parcel.at, parcel.layers, tried, limit) {
         best is :cross(_, fewest) and fewest <= limit
@@ -262,13 +257,9 @@ pub fn hints_lead_home(guide: Guide, take trip: Trip) -> Bool {
   :cross(to, crossings) = guide.hint(trip.parcel) else return true
   spec before = trip.parcel
   _ = trip.cross(to) catch _ { return false }
-  prove can_deliver(guide.atlas, to, trip.parcel.layers, crossings - 1)
 
   next = guide.hint(trip.parcel)
   spec left = if next is :cross(_, count) { count } else { 0 }
-  prove next is not :hopeless
-  prove can_deliver(guide.atlas, to, trip.parcel.layers, left)
-  prove can_deliver_via(guide.atlas, before.at, before.layers, to, left + 1)
   prove can_deliver(guide.atlas, before.at, before.layers, left + 1)
   match next {
     :delivered => crossings == 1

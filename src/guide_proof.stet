@@ -163,8 +163,6 @@ proof fn add_layer(
   if chart.shed(outermost, at, end) is some(least) {
     more_is_enough(chart, end, under, limit - spent, limit - least)
   }
-
-  prove (under + [outermost])[..under.size] == under
 }
 
 // Where the chart's best way to deliver `under + [outermost]` sheds that layer, and at what cost.
@@ -203,8 +201,6 @@ proof fn join_after(
   require is_charted(chart, end, under, limit - spent)
   claim is_admitted(rule, under + [outermost])
   claim is_charted(chart, to, rewrapped(rule, under + [outermost]), limit)
-
-  prove (under + [outermost])[..under.size] == under
 
   match rule {
     :open => add_layer(chart, to, under, outermost, end, spent, limit)
@@ -246,7 +242,6 @@ proof fn has_first_crossing(
         is some(to)
       and atlas.border(at, to) is some(rule) {
     join_after(chart, rule, to, under, outermost, end, spent - 1, limit - 1)
-    prove is_charted_via(atlas, chart, at, under + [outermost], to, limit)
   }
 }
 
@@ -266,8 +261,6 @@ proof fn shed_by_crossing(
     is_charted(chart, end, under, limit - spent)
   claim is_charted(chart, at, under + [outermost], limit)
 
-  prove is_best_shed(atlas, chart, outermost, at, end, chart.shed(outermost, at, end))
-
   add_layer(chart, at, under, outermost, end, spent, limit)
 }
 
@@ -284,8 +277,6 @@ proof fn no_better_crossing(
   require is_improvement(atlas, chart, chart),
     is_charted_via(atlas, chart, at, under + [outermost], to, limit)
   claim is_charted(chart, at, under + [outermost], limit)
-
-  prove (under + [outermost])[..under.size] == under
 
   if atlas.border(at, to) is some(rule) {
     match rule {
@@ -320,7 +311,6 @@ proof fn one_crossing(atlas: Atlas, chart: Chart, at: Country, layers: [Wrapper]
 
   if layers.last() is some(outermost) {
     under = layers[..layers.size - 1]
-    prove layers == under + [outermost]
     if is_charted(chart, at, layers, limit) {
       has_first_crossing(atlas, chart, at, under, outermost, limit)
     }
@@ -331,7 +321,6 @@ proof fn one_crossing(atlas: Atlas, chart: Chart, at: Country, layers: [Wrapper]
     }
   } else {
     prove is_best_bare(atlas, chart, at, chart.bare[Int(at)])
-    prove is_charted(chart, at, layers, limit) == is_within(chart.bare[Int(at)], limit)
     prove every to: Country {
       is_charted_via(atlas, chart, at, layers, to, limit)
         == (atlas.border(at, to) is some(rule) and delivers_bare_after(chart, rule, to, limit - 1))

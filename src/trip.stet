@@ -78,6 +78,8 @@ pub fn Trip.undo(edit self) {
   claim @atlas == old @atlas and @start == old @start
 
   last = @crossings.pop() else panic("there's a crossing to undo")
+
+  // The inverse rule always admits what the crossing left, and gives back what was there before.
   proof wrapping.inverse_restores(last.rule, layers_after(@start, @crossings))
   last.rule.inverse().apply(edit @parcel.layers)
   @parcel.at = last.from
