@@ -1,4 +1,7 @@
 // Makes up puzzles. The same number always gives the same one, so that it can be shared.
+//
+// That holds from one build to the next too. Any change to what's drawn here, to the order of the
+// draws, or to the lists of countries and wrappers would turn a shared number into another puzzle.
 import random
 import ./atlas { Atlas, Country, Parcel }
 import ./puzzle { Puzzle }
@@ -18,8 +21,8 @@ const recipients: List<Text> = [
 ]
 
 // Draws maps until one has a delivery of a good length.
-pub fn puzzle(number: Int) -> Puzzle {
-  claim shortest_par <= result.par <= longest_par
+pub fn puzzle(number: Int) -> Puzzle uses nothing {
+  claim 12 <= result.par <= 30
 
   var rng = random.new(number)
   title = "{pick(edit rng, gifts)} for {pick(edit rng, recipients)}"
