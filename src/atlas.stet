@@ -23,8 +23,19 @@ pub data Parcel { at: Country, layers: List<Wrapper> = [] }
 pub type Atlas { pub readonly address: Country, rules: [[Rule?; country_count]; country_count] }
 
 pub fn Atlas.new(address: Country, borders: [(Country, Country, Rule)]) -> Atlas {
+  claim result.address == address
+
+  // It has every border that's listed, and no others.
+  claim every from: Country, to: Country, rule: Rule {
+    (result.border(from, to) == rule) == borders.has((from, to, rule))
+  }
+
   var rules: [[Rule?; country_count]; country_count] = [[none; country_count]; country_count]
-  for (from, to, rule) in borders {
+  for done, (from, to, rule) in borders {
+    invariant every a: Country, b: Country, listed: Rule {
+      (rules[Int(a)][Int(b)] == listed) == borders[..done].has((a, b, listed))
+    }
+
     if rules[Int(from)][Int(to)] is not none { panic("a border is listed twice") }
     rules[Int(from)][Int(to)] = rule
   }
@@ -35,6 +46,8 @@ pub fn Atlas.new(address: Country, borders: [(Country, Country, Rule)]) -> Atlas
 pub fn Atlas.border(self, from: Country, to: Country) -> Rule? { @rules[Int(from)][Int(to)] }
 
 pub fn Atlas.exits(self, from: Country) -> List<(Country, Rule)> {
+  claim every to: Country, rule: Rule { result.has((to, rule)) == (@border(from, to) == rule) }
+
   Country.all.filter_map(to => @border(from, to).map(rule => (to, rule)))
 }
 
