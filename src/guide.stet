@@ -232,13 +232,23 @@ pub fn Guide.hint(self, parcel: Parcel) -> Hint {
     }
   }
 
+  // Of the neighbors that would do as well, it's the first in the alphabet.
+  claim if result is :cross(to, crossings) {
+    every other: Country {
+      if can_deliver_via(@atlas, parcel.at, parcel.layers, other, crossings) {
+        to.title <= other.title
+      }
+    }
+  }
+
   if @atlas.is_delivered(parcel) { return :delivered }
 
   var best: Hint = :hopeless
   for done, to in Country.all {
     invariant every tried: Country, limit: Int {
       if Int(tried) < done and can_deliver_via(@atlas, parcel.at, parcel.layers, tried, limit) {
-        best is :cross(_, fewest) and fewest <= limit
+        best is :cross(chosen, fewest)
+          and (fewest < limit or (fewest == limit and Int(chosen) <= Int(tried)))
       }
     }
 

@@ -109,3 +109,17 @@ test "a detour can be far longer than the map" {
   ])
   expect follow_hints(Guide(doubling), Parcel { at: :ambry, layers: [:oilcloth] }) == 30
 }
+
+test "a tie goes to the neighbor that's first in the alphabet, but a shorter route beats it" {
+  guide = Guide(Atlas(:etui, [
+    (:ambry, :wimple, :open),
+    (:ambry, :cruet, :add(:felt)),
+    (:ambry, :doily, :open),
+    (:ambry, :bobbin, :open),
+    (:bobbin, :doily, :open),
+    (:cruet, :etui, :remove(:felt)),
+    (:doily, :etui, :open),
+    (:wimple, :etui, :open),
+  ]))
+  expect guide.hint(Parcel { at: :ambry }) == :cross(:cruet, 2)
+}
