@@ -2,10 +2,12 @@
 import printf
 import ./atlas { Country }
 
+pub type Positive = Int where it >= 1
+
 pub type Command =
   | go(route: List<Country>)
   | hint
-  | undo(count: Int)
+  | undo(count: Positive)
   | restart
   | look
   | layers
@@ -57,7 +59,7 @@ table plain_command(word: Str) -> Command? {
   else                    => none
 }
 
-fn number(words: [Str], example: Str) -> Int {
+fn number(words: [Str], example: Str) -> Positive {
   if words is [word] and word.to_int() is some(value) and value >= 1 { return value }
   fail Misread { message: "That takes one whole number from 1 up, as in \"{example}\"." }
 }

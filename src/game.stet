@@ -1,6 +1,6 @@
 // A sitting at the post office: takes the player's commands, and returns what to print.
 import ./atlas { Country }
-import ./command { Command }
+import ./command { Command, Positive }
 import ./mailbag
 import ./puzzle { Puzzle }
 import ./surprise
@@ -169,13 +169,13 @@ fn explain(refusal: Refusal, trip: Trip, to: Country) -> Text {
   }
 }
 
-fn Game.undo(edit self, count: Int) -> Text {
+fn Game.undo(edit self, count: Positive) -> Text {
   if @trip.length() == 0 { return "There's nothing to undo." }
   if count > @trip.length() {
     return "The parcel has made only {crossings(@trip.length())}."
   }
 
-  for _ in 0..count { @trip.undo() }
+  @trip.undo(count)
   "Took back {crossings(count)}.\n{@look()}"
 }
 
@@ -199,7 +199,7 @@ fn Game.undos_to_recover(self) -> Int {
   while enough - too_few > 1 {
     count = (too_few + enough) / 2
     var earlier = copy @trip
-    for _ in 0..count { earlier.undo() }
+    earlier.undo(count)
     if @puzzle.guide.distance(earlier.parcel) is none { too_few = count } else { enough = count }
   }
 

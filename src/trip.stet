@@ -4,13 +4,13 @@ import ./wrapping { Rule, Wrapper, is_admitted, rewrapped }
 
 pub type Refusal = already_delivered | no_border | needs(Wrapper)
 
-data Crossing { from: Country, to: Country, rule: Rule }
+pub data Crossing { from: Country, to: Country, rule: Rule }
 
 pub type Trip {
   pub readonly atlas: Atlas,
   pub readonly start: Parcel,
   pub readonly parcel: Parcel,
-  crossings: List<Crossing>,
+  pub readonly crossings: List<Crossing>,
 }
   // The parcel is just what its crossings have made of it, and each of them was allowed.
   claim is_allowed(@atlas, @start, @crossings)
@@ -32,12 +32,34 @@ spec fn is_allowed(atlas: Atlas, start: Parcel, crossings: [Crossing]) -> Bool {
   earlier = crossings[..crossings.size - 1]
   is_allowed(atlas, start, earlier)
     and last.from == country_after(start, earlier)
+    and not (last.from == atlas.address and layers_after(start, earlier).size == 0)
     and atlas.border(last.from, last.to) == last.rule
     and is_admitted(last.rule, layers_after(start, earlier))
 }
 
+// Where the parcel was at a stop, and what it had on. Stop 0 is the start.
+pub spec fn Trip.country_at(self, stop: Int) -> Country {
+  country_after(@start, @crossings.first_items(max(stop, 0)))
+}
+
+pub spec fn Trip.layers_at(self, stop: Int) -> [Wrapper] {
+  layers_after(@start, @crossings.first_items(max(stop, 0)))
+}
+
+// Whether `later` is this same trip, with any number of further crossings.
+pub spec fn Trip.leads_to(self, later: Trip) -> Bool {
+  @atlas == later.atlas and @start == later.start and @crossings.is_prefix_of(later.crossings)
+}
+
+pub spec fn Trip.can_cross(self, to: Country) -> Bool {
+  not @is_delivered()
+    and @atlas.border(@parcel.at, to) is some(rule)
+    and is_admitted(rule, @parcel.layers)
+}
+
 pub fn Trip.new(atlas: Atlas, start: Parcel) -> Trip {
-  claim result.atlas == atlas and result.parcel == start and result.length() == 0
+  claim result.atlas == atlas and result.start == start
+  claim result.parcel == start and result.length() == 0
 
   Trip { atlas, start, parcel: start, crossings: [] }
 }
@@ -48,13 +70,15 @@ pub fn Trip.is_delivered(self) -> Bool { @atlas.is_delivered(@parcel) }
 
 // Takes the parcel to a neighbor, and returns the rule of the border that it crossed.
 pub fn Trip.cross(edit self, to: Country) -> Rule {
-  claim succeeds
-    == (not (old self).is_delivered()
-      and @atlas.border(old @parcel.at, to) is some(rule)
-      and is_admitted(rule, old @parcel.layers))
+  claim succeeds == (old self).can_cross(to)
   claim if succeeds { @atlas.border(old @parcel.at, to) == result }
   claim if succeeds {
     @parcel.at == to and @parcel.layers == rewrapped(result, old @parcel.layers)
+  }
+
+  claim @atlas == old @atlas and @start == old @start
+  claim if succeeds {
+    @crossings == old @crossings + [Crossing { from: old @parcel.at, to, rule: result }]
   }
 
   claim if fails { identical(self, old self) }
@@ -71,8 +95,21 @@ pub fn Trip.cross(edit self, to: Country) -> Rule {
   rule
 }
 
-// Takes back the last crossing.
-pub fn Trip.undo(edit self) {
+// Takes back the last `count` crossings.
+pub fn Trip.undo(edit self, count: Size = 1) {
+  require count <= @length()
+  claim @leads_to(old self) and @length() == (old self).length() - count
+  claim @parcel.at == (old self).country_at(@length())
+  claim @parcel.layers == (old self).layers_at(@length())
+
+  for undone in 0..count {
+    invariant @leads_to(old self) and @length() == (old self).length() - undone
+
+    @step_back()
+  }
+}
+
+fn Trip.step_back(edit self) {
   require @length() > 0
   claim @crossings == (old @crossings)[..old @crossings.size - 1]
   claim @atlas == old @atlas and @start == old @start

@@ -43,3 +43,11 @@ test "undo retraces any walk" (choices: List<Bool>) {
 
   expect trip.length() == 0
 }
+
+test "undoing several crossings gives the trip that stopped there" {
+  route: List<Country> = [:bobbin, :ambry, :doily, :cruet]
+  count = each(0..=4)
+  var trip = trip_through(route)
+  trip.undo(count)
+  expect trip == trip_through(route[..4 - count])
+}
