@@ -33,18 +33,58 @@ const help = """
   """
 
 // Where a puzzle came from, which decides its heading and what comes next.
-type Source = numbered(Int) | surprise(Int)
+type Source = numbered(Positive) | surprise(Int)
 
 pub type Game { source: Source, puzzle: Puzzle, trip: Trip }
   // The hints are for the atlas that the parcel is on.
   claim @trip.atlas == @puzzle.guide.atlas
 
+  // The trip began where the puzzle does, with the puzzle's layers.
+  claim @trip.start == @puzzle.start
+
+// Whether this is that puzzle, with no crossing made yet.
+spec fn Game.is_new(self, source: Source, puzzle: Puzzle) -> Bool {
+  @source == source and @puzzle == puzzle and @trip.length() == 0 and @trip.parcel == puzzle.start
+}
+
+spec fn Game.is_new_numbered(self, number: Int) -> Bool {
+  1 <= number <= mailbag.puzzles.size and @is_new(:numbered(number), mailbag.puzzles[number - 1])
+}
+
+// Whether `later` is this same game, with any number of further crossings.
+spec fn Game.leads_to(self, later: Game) -> Bool {
+  @source == later.source and @puzzle == later.puzzle and @trip.leads_to(later.trip)
+}
+
+// Whether this is `later` as it was at one of its stops.
+spec fn Game.is_back_at(self, later: Game, stop: Int) -> Bool {
+  @leads_to(later)
+    and @trip.length() == stop
+    and @trip.parcel.at == later.trip.country_at(stop)
+    and @trip.parcel.layers == later.trip.layers_at(stop)
+}
+
+// Whether this is `earlier` after as much of the route as the borders allow.
+spec fn Game.has_followed(self, earlier: Game, route: [Country]) -> Bool {
+  began = earlier.trip.length()
+  made = @trip.length() - began
+  earlier.leads_to(self)
+    and made <= route.size
+    and (every step in 0..made { @trip.crossings[began + step].to == route[step] })
+    and (made == route.size or not @trip.can_cross(route[made]))
+}
+
 fn Game.new(source: Source, puzzle: Puzzle) -> Game {
+  claim result.is_new(source, puzzle)
+
   Game { source, puzzle, trip: Trip(puzzle.guide.atlas, puzzle.start) }
 }
 
 // Returns none if no puzzle has that number.
 pub fn Game.numbered(number: Int) -> Game? {
+  claim (result is not none) == (1 <= number <= mailbag.puzzles.size)
+  claim if result is some(game) { game.is_new_numbered(number) }
+
   if 1 <= number <= mailbag.puzzles.size {
     Game(:numbered(number), mailbag.puzzles[number - 1])
   } else {
@@ -68,6 +108,39 @@ pub fn Game.introduction(self) -> Text {
 }
 
 pub fn Game.respond(edit self, command: Command) -> Text {
+  // Asking is free.
+  claim if command is :hint | :look | :layers | :map | :list | :help | :quit { self == old self }
+
+  // A route is followed as far as its first refusal, and no further.
+  claim if command is :go(route) { @has_followed(old self, route) }
+
+  // Undo and restart give back the earlier parcel, and undoing too much changes nothing.
+  claim if command is :undo(count) {
+    stop = old @trip.length() - count
+    if stop >= 0 { @is_back_at(old self, stop) } else { self == old self }
+  }
+
+  claim if command is :restart { @is_new(old @source, old @puzzle) }
+
+  // The puzzle that's asked for starts from its beginning, and an unknown number changes nothing.
+  claim if command is :play(number) {
+    if 1 <= number <= mailbag.puzzles.size { @is_new_numbered(number) } else { self == old self }
+  }
+
+  claim if command is :surprise(chosen) {
+    @source is :surprise(number)
+      and (chosen is none or chosen == number)
+      and @is_new(@source, surprise.puzzle(number))
+  }
+
+  claim if command is :next {
+    if old @source is :numbered(number) and number < mailbag.puzzles.size {
+      @is_new_numbered(number + 1)
+    } else {
+      @source is :surprise(number) and @is_new(@source, surprise.puzzle(number))
+    }
+  }
+
   match command {
     :go(route) => @go(route)
     :hint => @hint()
@@ -134,8 +207,13 @@ fn Game.outlook(self) -> Text {
 
 // Crosses each border in turn, and stops at the first that refuses.
 fn Game.go(edit self, route: [Country]) -> Text {
+  claim @has_followed(old self, route)
+
   var lines = List<Text>()
   for index, to in route {
+    invariant @trip.length() == old @trip.length() + index
+    invariant @has_followed(old self, route[..index])
+
     rule = @trip.cross(to) catch refusal {
       lines.push(explain(refusal, @trip, to))
       if index + 1 < route.size { lines.push("The rest of that route is called off.") }
@@ -204,4 +282,15 @@ fn Game.undos_to_recover(self) -> Int {
   }
 
   enough
+}
+
+// Trying a route costs nothing: undoing its crossings gives back exactly the game as it was.
+pub fn detours_leave_no_trace(before: Game, route: [Country]) -> Bool {
+  claim result
+
+  var after = before
+  _ = after.respond(:go(route))
+  made = after.trip.length() - before.trip.length()
+  if made > 0 { _ = after.respond(:undo(made)) }
+  after == before
 }

@@ -112,3 +112,11 @@ test "typing what each hint says delivers a surprise in par" {
   expect game.say("surprise {number}").starts_with("== Surprise {number}: ")
   follow_hints(edit game)
 }
+
+test "questions and refused commands leave a trip as it was" {
+  var game = started(2)
+  _ = game.say("c a c")
+  before = game
+  _ = game.say(each("hint", "look", "layers", "map", "list", "help", "undo 4", "play 9", "d a"))
+  expect game == before
+}
