@@ -1,5 +1,5 @@
 // A sitting at the post office: takes the player's commands, and returns what to print.
-import ./atlas { Country }
+import ./atlas { Country, can_deliver, can_deliver_via }
 import ./command { Command, Positive }
 import ./mailbag
 import ./puzzle { Puzzle }
@@ -110,6 +110,8 @@ pub fn Game.introduction(self) -> Text {
 pub fn Game.respond(edit self, command: Command) -> Text {
   // Asking is free.
   claim if command is :hint | :look | :layers | :map | :list | :help | :quit { self == old self }
+
+  claim if command is :hint { is_true_hint(result, @trip) }
 
   // A route is followed as far as its first refusal, and no further.
   claim if command is :go(route) { @has_followed(old self, route) }
@@ -257,28 +259,94 @@ fn Game.undo(edit self, count: Positive) -> Text {
   "Took back {crossings(count)}.\n{@look()}"
 }
 
+// Whether a hint's words are true of the parcel as it is now.
+spec fn is_true_hint(reply: [u8], trip: Trip) -> Bool {
+  (at, layers) = (trip.parcel.at, trip.parcel.layers)
+  if trip.is_delivered() {
+    reply == "The gift has already been delivered."
+  } else if any limit: Int { can_deliver(trip.atlas, at, layers, limit) } {
+    any to: Country, left: Size {
+      says_to_cross(reply, to, left)
+        and can_deliver_via(trip.atlas, at, layers, to, left)
+        and not can_deliver(trip.atlas, at, layers, left - 1)
+    }
+  } else {
+    any count: Int {
+      says_to_undo(reply, count) and trip.is_last_chance(trip.length() - count)
+    }
+  }
+}
+
+spec fn says_to_cross(reply: [u8], to: Country, left: Int) -> Bool {
+  opaque
+
+  count = decimal_with_commas(left) + if left == 1 { " crossing" } else { " crossings" }
+  reply == "Hint: go to " + to.title + ". The shortest delivery from here takes " + count + "."
+}
+
+spec fn says_to_undo(reply: [u8], count: Int) -> Bool {
+  opaque
+
+  reply
+    == "Hint: no bare delivery exists from here, by any route.\nType \"undo "
+      + signed_decimal(count)
+      + "\" to go back to the last stop that had one."
+}
+
 fn Game.hint(self) -> Text {
+  claim is_true_hint(result, @trip)
+
   match @puzzle.guide.hint(@trip.parcel) {
     :delivered => "The gift has already been delivered."
-    :hopeless => {
-      count = @undos_to_recover()
-      "Hint: no bare delivery exists from here, by any route.\nType \"undo {count}\" to go back to the last stop that had one."
+    :hopeless => advice_to_undo(@undos_to_recover())
+    :cross(to, left) => {
+      prove can_deliver(@trip.atlas, @trip.parcel.at, @trip.parcel.layers, left)
+      advice_to_cross(to, left)
     }
-    :cross(to, left) =>
-      "Hint: go to {to.title}. The shortest delivery from here takes {crossings(left)}."
   }
+}
+
+fn advice_to_cross(to: Country, left: Size) -> Text {
+  claim says_to_cross(result, to, left)
+
+  "Hint: go to {to.title}. The shortest delivery from here takes {crossings(left)}."
+}
+
+fn advice_to_undo(count: Int) -> Text {
+  claim says_to_undo(result, count)
+
+  "Hint: no bare delivery exists from here, by any route.\nType \"undo {count}\" to go back to the last stop that had one."
 }
 
 // The fewest undos that make a hopeless parcel deliverable again. Every puzzle starts deliverable,
 // and a hopeless parcel stays hopeless wherever it goes, so a binary search finds the turning
 // point.
 fn Game.undos_to_recover(self) -> Int {
+  proved require every limit: Int { not @trip.could_deliver(@trip.length(), limit) }
+  claim @trip.is_last_chance(@trip.length() - result)
+  claim terminates
+
+  spec length = @trip.length()
+  prove @trip.could_deliver(0, @puzzle.par)
+
   var too_few = 0, enough = @trip.length()
   while enough - too_few > 1 {
+    invariant 0 <= too_few < enough <= length
+    invariant every limit: Int { not @trip.could_deliver(length - too_few, limit) }
+    invariant any limit: Size { @trip.could_deliver(length - enough, limit) }
+
     count = (too_few + enough) / 2
     var earlier = copy @trip
     earlier.undo(count)
     if @puzzle.guide.distance(earlier.parcel) is none { too_few = count } else { enough = count }
+  }
+
+  prove every later in length - too_few..=length {
+    every limit: Size { not @trip.could_deliver(later, limit) }
+  } by {
+    if @trip.could_deliver(later, limit) {
+      trip.hope_reaches_back(@trip, length - too_few, later, limit)
+    }
   }
 
   enough

@@ -1,5 +1,5 @@
 // One parcel's journey across an atlas, which can be taken back a crossing at a time.
-import ./atlas { Atlas, Country, Parcel }
+import ./atlas { Atlas, Country, Parcel, can_deliver }
 import ./wrapping { Rule, Wrapper, is_admitted, rewrapped }
 
 pub type Refusal = already_delivered | no_border | needs(Wrapper)
@@ -44,6 +44,21 @@ pub spec fn Trip.country_at(self, stop: Int) -> Country {
 
 pub spec fn Trip.layers_at(self, stop: Int) -> [Wrapper] {
   layers_after(@start, @crossings.first_items(max(stop, 0)))
+}
+
+pub spec fn Trip.could_deliver(self, stop: Int, limit: Int) -> Bool {
+  can_deliver(@atlas, @country_at(stop), @layers_at(stop), limit)
+}
+
+// Whether a delivery was left at this stop, and at none since.
+pub spec fn Trip.is_last_chance(self, stop: Int) -> Bool {
+  opaque
+
+  0 <= stop < @length()
+    and (any limit: Size { @could_deliver(stop, limit) })
+    and every later in stop + 1..=@length() {
+      every limit: Size { not @could_deliver(later, limit) }
+    }
 }
 
 // Whether `later` is this same trip, with any number of further crossings.
@@ -130,4 +145,23 @@ pub fn undo_restores(before: Trip, to: Country) -> Bool {
   _ = after.cross(to) catch _ { return after == before }
   after.undo()
   after == before
+}
+
+// A delivery from a later stop is one from an earlier stop too, by way of the crossings between.
+pub proof fn hope_reaches_back(trip: Trip, earlier: Int, later: Int, limit: Int) {
+  require 0 <= earlier <= later <= trip.length(), trip.could_deliver(later, limit)
+  claim trip.could_deliver(earlier, limit + later - earlier)
+  decreases later
+
+  if earlier < later {
+    start_is_allowed(trip.atlas, trip.start, trip.crossings, later)
+    prove trip.crossings[..later][..later - 1] == trip.crossings[..later - 1]
+    prove trip.could_deliver(later - 1, limit + 1)
+    hope_reaches_back(trip, earlier, later - 1, limit + 1)
+  }
+}
+
+proof fn start_is_allowed(atlas: Atlas, start: Parcel, crossings: [Crossing], count: Int) {
+  require is_allowed(atlas, start, crossings), 0 <= count <= crossings.size
+  claim is_allowed(atlas, start, crossings[..count])
 }
