@@ -1,4 +1,6 @@
 // Puts parcels and maps into words. Each function returns whole lines, with no newline at the end.
+part view_proof
+
 import unicode
 import ./atlas { Atlas, Country, Parcel }
 import ./wrapping { Rule, Wrapper }
@@ -8,10 +10,41 @@ const line_width = 78
 // A stop shows this many of the outermost layers, and counts the rest.
 const layers_at_a_stop = 24
 
+// A text without its spaces and line breaks. Claims compare these, so lines may wrap anywhere.
+pub spec fn ink(text: [u8]) -> [u8] { text.filter(byte => byte != ' ' and byte != '\n') }
+
+pub spec fn ink_of_all(texts: [Text]) -> [u8] { texts.flat_map(text => ink(text)) }
+
+// What a drawing of these layers has to say, if it has room to name `shown` of them.
+pub spec fn drawing(wrappers: [Wrapper], shown: Int) -> [u8] {
+  count = match wrappers.size {
+    0 => "bare"
+    1 => "1 layer"
+    else => decimal_with_commas(wrappers.size) + " layers"
+  }
+
+  ink_of_layers(wrappers, shown) + ink("GIFT (" + count + ")")
+}
+
+// Names the layers in the order that they'd come off, and counts those that there's no room for.
+spec fn ink_of_layers(wrappers: [Wrapper], room: Int) -> [u8] {
+  outermost = wrappers.last() else return []
+  if room <= 0 {
+    return ink("..." + decimal_with_commas(wrappers.size) + " more... >")
+  }
+
+  ink(outermost.name + " >") + ink_of_layers(wrappers[..wrappers.size - 1], room - 1)
+}
+
 // Joins the words with spaces, in lines that all begin with `indent`.
 pub fn fill(words: [Text], indent: Str = "") -> Text {
+  // No word is lost, added or moved.
+  claim if ink(indent).is_empty() { ink(result) == ink_of_all(words) }
+
   var lines = List<Text>()
-  for word in words {
+  for done, word in words {
+    invariant if ink(indent).is_empty() { ink_of_all(lines) == ink_of_all(words[..done]) }
+
     if edit lines.last() is some(line) and line.size + 1 + word.size <= line_width {
       line.add(" {word}")
     } else {
@@ -19,6 +52,13 @@ pub fn fill(words: [Text], indent: Str = "") -> Text {
     }
   }
 
+  join_lines(lines)
+}
+
+pub fn join_lines(lines: [Text]) -> Text {
+  claim ink(result) == ink_of_all(lines)
+
+  proof joining_adds_no_ink(lines)
   lines.join("\n")
 }
 
@@ -35,7 +75,10 @@ pub fn effect(rule: Rule) -> Text {
 
 // Draws up to `shown` layers from the outside in, as in "felt > paper > GIFT (2 layers)".
 pub fn layers(wrappers: [Wrapper], shown: Size = layers_at_a_stop) -> Text {
+  claim ink(result) == drawing(wrappers, shown)
+
   var words = wrappers.last_items(shown).reversed().map(wrapper => "{wrapper.name} >")
+  proof names_come_first(wrappers, shown, words)
   if wrappers.size > shown {
     words.push("...{(wrappers.size - shown).with_commas()} more... >")
   }

@@ -41,3 +41,11 @@ test "the map lists every border" {
               -> Cruet   waves it through
     """
 }
+
+test "a stop names the outermost 24 layers, and counts only what's left" {
+  papers = List.filled(23, Wrapper.paper)
+  named = "felt > {"paper > ".repeat(23)}"
+  expect layers(papers + [:felt]).words().list().join(" ") == "{named}GIFT (24 layers)"
+  expect layers([Wrapper.burlap] + papers + [:felt]).words().list().join(" ")
+    == "{named}...1 more... > GIFT (25 layers)"
+}
