@@ -1,11 +1,11 @@
 // A sitting at the post office: takes the player's commands, and returns what to print.
-import ./atlas { Country, can_deliver, can_deliver_via }
+import ./atlas { Country, Parcel, can_deliver, can_deliver_via }
 import ./command { Command, Positive }
 import ./mailbag
 import ./puzzle { Puzzle }
 import ./surprise
-import ./trip { Refusal, Trip }
-import ./view
+import ./trip { Crossing, Refusal, Trip, layers_after }
+import ./view { drawing, ink, ink_of_all }
 
 pub const welcome = """
   WRAPPED AT EVERY BORDER
@@ -74,6 +74,29 @@ spec fn Game.has_followed(self, earlier: Game, route: [Country]) -> Bool {
     and (made == route.size or not @trip.can_cross(route[made]))
 }
 
+// Whether the reply says where the parcel is, and draws its layers.
+spec fn shows(reply: [u8], parcel: Parcel) -> Bool {
+  ink(reply).contains(ink("The parcel is in " + parcel.at.title + ":") + drawing(parcel.layers, 24))
+}
+
+// What has to be said of each crossing after the first `began`: the border, what it did, and the
+// layers that it left.
+spec fn stops(address: Country, start: Parcel, history: [Crossing], began: Int) -> [u8] {
+  if history.size <= max(began, 0) { return [] }
+
+  last = history[history.size - 1]
+  layers = layers_after(start, history)
+  warning = "This is the address, but nobody will sign for it while it's wrapped."
+  stops(address, start, history[..history.size - 1], began)
+    + ink("The border into " + last.to.title + " " + view.effect(last.rule) + ".")
+    + drawing(layers, 24)
+    + if last.to == address and layers.size > 0 { ink(warning) } else { [] }
+}
+
+spec fn shows_stops(reply: [u8], trip: Trip, began: Int) -> Bool {
+  ink(reply).starts_with(stops(trip.atlas.address, trip.start, trip.crossings, began))
+}
+
 fn Game.new(source: Source, puzzle: Puzzle) -> Game {
   claim result.is_new(source, puzzle)
 
@@ -93,6 +116,8 @@ pub fn Game.numbered(number: Int) -> Game? {
 }
 
 pub fn Game.introduction(self) -> Text {
+  claim shows(result, @trip.parcel)
+
   heading = match @source {
     :numbered(number) => "Puzzle {number}"
     :surprise(number) => "Surprise {number}"
@@ -143,6 +168,17 @@ pub fn Game.respond(edit self, command: Command) -> Text {
     }
   }
 
+  // What's drawn is the parcel that the game has. Whenever that changes, it's drawn again.
+  claim if command is :layers {
+    ink(result) == drawing(@trip.parcel.layers, @trip.parcel.layers.size)
+  }
+
+  claim if command is :map { result == view.map(@trip.atlas, @trip.parcel.at) }
+  claim if command is :go(_) { shows_stops(result, @trip, old @trip.length()) }
+  claim if command is :look or (command is not :go(_) and self != old self) {
+    shows(result, @trip.parcel)
+  }
+
   match command {
     :go(route) => @go(route)
     :hint => @hint()
@@ -191,7 +227,12 @@ fn Game.surprise(edit self, chosen: Int?) -> Text {
 }
 
 fn Game.look(self) -> Text {
-  "The parcel is in {@trip.parcel.at.title}:\n{view.layers(@trip.parcel.layers)}\n{@outlook()}"
+  claim shows(result, @trip.parcel)
+
+  heading = "The parcel is in {@trip.parcel.at.title}:"
+  reply = "{heading}\n{view.layers(@trip.parcel.layers)}\n{@outlook()}"
+  prove appears_at(ink(reply), ink(heading) + drawing(@trip.parcel.layers, 24), 0)
+  reply
 }
 
 // What the player can do from here.
@@ -210,11 +251,14 @@ fn Game.outlook(self) -> Text {
 // Crosses each border in turn, and stops at the first that refuses.
 fn Game.go(edit self, route: [Country]) -> Text {
   claim @has_followed(old self, route)
+  claim shows_stops(result, @trip, old @trip.length())
 
   var lines = List<Text>()
   for index, to in route {
     invariant @trip.length() == old @trip.length() + index
     invariant @has_followed(old self, route[..index])
+    invariant ink_of_all(lines)
+      == stops(@trip.atlas.address, @trip.start, @trip.crossings, old @trip.length())
 
     rule = @trip.cross(to) catch refusal {
       lines.push(explain(refusal, @trip, to))
@@ -230,7 +274,7 @@ fn Game.go(edit self, route: [Country]) -> Text {
   }
 
   lines.push(@outlook())
-  lines.join("\n")
+  view.join_lines(lines)
 }
 
 fn explain(refusal: Refusal, trip: Trip, to: Country) -> Text {

@@ -120,3 +120,22 @@ test "questions and refused commands leave a trip as it was" {
   _ = game.say(each("hint", "look", "layers", "map", "list", "help", "undo 4", "play 9", "d a"))
   expect game == before
 }
+
+test "layers lists them from the outside in, as they are now" {
+  var game = started(3)
+  _ = game.say("c a b a")
+  expect game.say("layers") == "    burlap > oilcloth > felt > GIFT (3 layers)"
+}
+
+test "the map marks where the parcel is now" {
+  var game = started(1)
+  _ = game.say("b c")
+  expect game.say("map") == """
+    Borders go one way. The parcel is in Cruet, and its address is Doily.
+      Ambry   -> Bobbin  adds oilcloth
+      Bobbin  -> Cruet   waves it through
+              -> Doily   waves it through
+    * Cruet   -> Doily   takes off oilcloth
+      Doily   -> Bobbin  waves it through
+    """
+}

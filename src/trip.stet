@@ -22,7 +22,7 @@ spec fn country_after(start: Parcel, crossings: [Crossing]) -> Country {
   last.to
 }
 
-spec fn layers_after(start: Parcel, crossings: [Crossing]) -> [Wrapper] {
+pub spec fn layers_after(start: Parcel, crossings: [Crossing]) -> [Wrapper] {
   last = crossings.last() else return start.layers
   rewrapped(last.rule, layers_after(start, crossings[..crossings.size - 1]))
 }
