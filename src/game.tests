@@ -1,4 +1,5 @@
 import random
+import ./player { Player }
 
 fn started(number: Int) -> Game { Game.numbered(number) else panic("there's such a puzzle") }
 
@@ -138,4 +139,46 @@ test "the map marks where the parcel is now" {
     * Cruet   -> Doily   takes off oilcloth
       Doily   -> Bobbin  waves it through
     """
+}
+
+// Picks a few crossings, mostly along borders. Some will be refused.
+fn any_route(edit rng: random.Rng, game: Game) -> List<Text> {
+  var at = game.trip.parcel.at, route = List<Text>()
+  for _ in 0..rng.between(1, 6) {
+    exits = game.trip.atlas.exits(at)
+    at = if exits.is_empty() or rng.below(12) == 0 {
+      Country.all[rng.below(Country.all.size)]
+    } else {
+      exits[rng.below(exits.size)].0
+    }
+
+    route.push(at.title)
+  }
+
+  route
+}
+
+test "every reply is what a player with pencil and paper expects" (seed: u32) {
+  var rng = random.new(seed), game = started(1)
+  var player = Player(game.say("play {rng.between(1, mailbag.puzzles.size)}"))
+  for _ in 0..40 {
+    match rng.below(20) {
+      0 => player.restart(game.say("restart"))
+      1 => player.look(game.say("look"))
+      2 => player.layers(game.say("layers"))
+      3 => player.map(game.say("map"))
+      4..=6 => {
+        count = rng.between(1, 4)
+        player.undo(count, game.say("undo {count}"))
+      }
+      7..=12 => if game.say("hint").strip_prefix("Hint: go to ") is some(advice) {
+        to = advice.cut('.').0
+        player.go([to], game.say(to))
+      }
+      else => {
+        route = any_route(edit rng, game)
+        player.go(route, game.say(route.join(" ")))
+      }
+    }
+  }
 }
