@@ -20,6 +20,20 @@ test "commands" {
   expect parse("surprise 42") == :surprise(42)
 }
 
+test "each command answers to the words that help gives for it" {
+  expect parse(each("hint", "h")) == :hint
+  expect parse(each("undo", "u")) == :undo(1)
+  expect parse("u 3") == :undo(3)
+  expect parse("restart") == :restart
+  expect parse("look") == :look
+  expect parse(each("layers", "l")) == :layers
+  expect parse(each("map", "m")) == :map
+  expect parse("list") == :list
+  expect parse(each("next", "n")) == :next
+  expect parse("help") == :help
+  expect parse(each("quit", "q")) == :quit
+}
+
 test "lines that make no sense are refused whole" {
   line = each(
     "b atlantis",

@@ -96,6 +96,9 @@ test "a deep parcel is summed up at a stop, and listed whole on request" {
 test "choosing a puzzle" {
   var game = started(1)
   expect game.say("list").lines().size == 8
+  expect game.say("list").lines()[1].words().list().join(" ")
+    == "2 Marmalade for the Twins 6 crossings"
+  expect game.say("help").contains("undo, u [N]")
   expect game.say("next").starts_with("== Puzzle 2: Marmalade")
   expect game.say("play 9") == "The puzzles go from 1 to 8. Try \"list\"."
   expect game.source == :numbered(2)

@@ -11,6 +11,12 @@ data Options { puzzle: Int = 1 }
 Options is cli.Cli { puzzle as "PUZZLE" }
 
 fn play(take sitting: Game) {
+  // The game gets only the command that was just read, and its reply is printed as it is.
+  claim before Game.respond(_, given) { last command.parse(_) returned parsed and parsed == given }
+  claim after Game.respond(_, _) returned reply {
+    any Console.print(printed) returned _ { printed == reply + "\n" }
+  }
+
   Console.print("{game.welcome}\n\n{sitting.introduction()}\n")
   var input = io.stdin()
   while input.read_line() is some(line) {

@@ -25,3 +25,31 @@ test "the command line may choose the first puzzle" with scenarios {
     }
   })
 }
+
+test "prints each reply once and in order, and a misread line moves nothing" with scenarios {
+  with_tool(() => {
+    run = run_command("", input: "b\nc atlantis\nlayers\nhint\nc d\n")
+    expect run.stdout.cut_text("bound for Doily:\n  Bobbin  adds oilcloth\n\n").1 == """
+      The border into Bobbin adds oilcloth.
+          oilcloth > GIFT (1 layer)
+      From Bobbin, bound for Doily:
+        Cruet  waves it through
+        Doily  waves it through
+
+      No country or command is called "atlantis". Try "help".
+
+          oilcloth > GIFT (1 layer)
+
+      Hint: go to Cruet. The shortest delivery from here takes 2 crossings.
+
+      The border into Cruet waves it through.
+          oilcloth > GIFT (1 layer)
+      The border into Doily takes off oilcloth.
+          GIFT (bare)
+      Delivered, bare, in 3 crossings! Nobody could do it in fewer.
+      Type "next" for another parcel.
+
+
+      """
+  })
+}
