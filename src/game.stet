@@ -237,6 +237,9 @@ fn Game.look(self) -> Text {
 
 // What the player can do from here.
 fn Game.outlook(self) -> Text {
+  claim result.starts_with("Delivered")
+    == (@trip.parcel.at == @trip.atlas.address and @trip.parcel.layers.size == 0)
+
   if not @trip.is_delivered() { return view.exits(@trip.atlas, @trip.parcel) }
 
   verdict = if @trip.length() == @puzzle.par {
@@ -313,6 +316,9 @@ spec fn is_true_hint(reply: [u8], trip: Trip) -> Bool {
       says_to_cross(reply, to, left)
         and can_deliver_via(trip.atlas, at, layers, to, left)
         and not can_deliver(trip.atlas, at, layers, left - 1)
+        and every other: Country {
+          if can_deliver_via(trip.atlas, at, layers, other, left) { to.title <= other.title }
+        }
     }
   } else {
     any count: Int {
