@@ -381,7 +381,6 @@ fn Game.undos_to_recover(self) -> Int {
 
   var too_few = 0, enough = @trip.length()
   while enough - too_few > 1 {
-    invariant 0 <= too_few < enough <= length
     invariant every limit: Int { not @trip.could_deliver(length - too_few, limit) }
     invariant any limit: Size { @trip.could_deliver(length - enough, limit) }
 

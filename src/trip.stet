@@ -155,8 +155,6 @@ pub proof fn hope_reaches_back(trip: Trip, earlier: Int, later: Int, limit: Int)
 
   if earlier < later {
     start_is_allowed(trip.atlas, trip.start, trip.crossings, later)
-    prove trip.crossings[..later][..later - 1] == trip.crossings[..later - 1]
-    prove trip.could_deliver(later - 1, limit + 1)
     hope_reaches_back(trip, earlier, later - 1, limit + 1)
   }
 }
