@@ -30,6 +30,9 @@ SPEC.md is a short brief. These are the readings that were chosen.
   and hints are free.
 - Of two equally short deliveries, a hint picks the neighbor that's first in the alphabet.
 - A surprise has seven countries and takes 12 to 30 crossings. `surprise N` always gives the same
-  puzzle for the same N. `next` gives a random one after the last puzzle, or after a surprise.
+  puzzle for the same N, in every build. `next` gives a random one after the last puzzle, or after a
+  surprise.
+- `map` names the country where the parcel is now, and stars its row. A country with no way out has
+  no row.
 - The game exits with 0 at `quit` or the end of its input, 1 if the input can't be read, and 2 for a
   wrong command line.

@@ -26,19 +26,37 @@ step with the number of layers. src/guide.stet explains how, and src/guide_proof
 
 ## What's proved
 For any map and any layers:
+- A map has just the borders that were listed for it.
 - A border looks at and changes only the outermost layer, so wrappers come off in reverse order.
 - Until the gift is delivered, a crossing is allowed just when there's a border that admits the
-  parcel. A refused one changes nothing, and undo gives back exactly the parcel that you had.
-- A gift counts as delivered just when it's at its address with no layers.
-- A hint's crossing is allowed, and begins a shortest delivery, whose length it gives. After you
-  follow it, the next hint's count is one less, down to the delivery.
-- A hint says that no delivery exists only when none does (in fewer than 2^63 crossings).
-- Every puzzle can be solved in the number of crossings that it states, and no fewer.
+  parcel. A gift counts as delivered just when it's at its address with no layers.
+- Every puzzle can be solved in its number of crossings, and no fewer. A surprise takes 12 to 30,
+  which is checked on every draw.
+
+For every command, once its line has been read (`Game.respond` in src/game.stet):
+- A trip begins at its puzzle's start. `play`, `next` and `surprise` begin the right puzzle afresh.
+- A route is followed up to its first refusal, which changes nothing. Nor does a hint or any other
+  question, undoing more crossings than were made, or an unknown puzzle number.
+- `undo N` gives back exactly the parcel of N crossings ago, and `restart` the one that was posted.
+- A hint names a crossing that's allowed and begins a shortest delivery, and gives its length. A tie
+  goes to the neighbor that's first in the alphabet. After you follow it, the next hint's count is
+  one less, down to the delivery.
+- A hint says that no delivery exists just when none does (in fewer than 2^63 crossings). Its
+  `undo N` leads to a stop that has one, and no later stop does (in up to 2^56 crossings).
+- The parcel's own layers are drawn, from the outside in: all of them for `layers`, and otherwise
+  the outermost 24 and a count of the rest. That's so for `look`, for each stop on a route in turn,
+  and after an undo, a restart or a new puzzle. These proofs ignore spaces and line breaks.
+- The game is given the command that was just read, and its reply is printed.
 
 ## What's only tested or checked
-- Tested: reading commands, passing them to the rules above, and wording the replies, including the
-  drawing of the layers. So are building a map from its list of borders, and how far a hint says to
-  undo.
+- Tested: turning a line into a command, passing every command on to the game, and the exit codes.
+- Tested: the rest of each reply, such as the list of exits, the reason for a refusal, the words for
+  what a border does, a puzzle's stated length and the congratulations. `map` is proved to be given
+  the parcel's map and country, but drawing them is only tested. A model player, who knows only the
+  printed map, checks those replies in random games (src/player.tests).
+- Tested: that a surprise has seven countries, and is the same from one build to the next. 200
+  numbers are compared with what they've always given (test/surprises.py).
 - Tested: that working out hints and making up a puzzle come to an end. Hints are also compared with
   a plain search on random maps, and the built program is played with 300,000 layers.
-- Checked as it runs: indexes and sums. A count of crossings above 2^56 would stop the program.
+- Checked as it runs: indexes and sums, and that no border is listed twice. A count of crossings
+  above 2^56 would stop the program.
