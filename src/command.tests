@@ -54,3 +54,18 @@ test "no line panics, or gets a control character echoed" (line: Text) {
     expect not e.message.char_list().any(c => c.is_unsafe_to_print())
   }
 }
+
+// What the player is told, or none if the line can be read.
+fn complaint(line: Str) -> Text? {
+  _ = parse(line) catch e { return e.message }
+  none
+}
+
+test "a command after a country is still called a command" {
+  expect complaint("b c hint") == "\"hint\" is a command. Start a new line for it."
+}
+
+test "a whole number that's too large is called too large" {
+  expect complaint("surprise 9223372036854775807") is none
+  expect complaint("surprise 9223372036854775808") == "That number is too large."
+}
