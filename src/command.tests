@@ -1,3 +1,5 @@
+import random
+
 test "every start of a country's name means that country, and no command" {
   country = each(Country.all)
   for size in 1..=country.title.size {
@@ -68,4 +70,54 @@ test "a command after a country is still called a command" {
 test "a whole number that's too large is called too large" {
   expect complaint("surprise 9223372036854775807") is none
   expect complaint("surprise 9223372036854775808") == "That number is too large."
+}
+
+const command_words: List<Text> = [
+  "hint", "h", "undo", "u", "restart", "look", "layers", "l", "map", "m", "list", "play", "next",
+  "n", "surprise", "go", "help", "?", "quit", "exit", "q",
+]
+
+// Draws a command, the start of a country's name, a number of up to 24 digits, or nonsense.
+fn any_word(edit rng: random.Rng) -> Text {
+  match rng.below(4) {
+    0 => command_words[rng.below(command_words.size)]
+    1 => Country.all[rng.below(Country.all.size)].name.first_bytes(rng.between(1, 9))
+    2 => List.filled_by(rng.between(1, 24), _ => "{rng.below(10)}").join("")
+    else => ["atlantis", "bobbins", "hints", "-1", "-99999999999999999999", "1.5"][rng.below(6)]
+  }
+}
+
+fn is_counting_number(word: Str) -> Bool {
+  word.bytes.all(byte => byte.is_digit()) and word.bytes.any(byte => byte != '0')
+}
+
+// Whether the complaint is true of a line with these words.
+fn is_true_of(complaint: Str, words: [Text]) -> Bool {
+  quoted = complaint.split('"').get(1) else ""
+  is_command = command_words.any(word => word == quoted)
+  has_one_number = words is [_, word] and is_counting_number(word)
+  if complaint.starts_with("No country or command is called") {
+    words.any(word => word == quoted)
+      and not is_command
+      and not Country.all.any(country => country.name.starts_with(quoted))
+  } else if complaint.ends_with("is a command. Start a new line for it.") {
+    is_command and words[1..].any(word => word == quoted)
+  } else if complaint.ends_with("on a line by itself.") {
+    is_command and words[0] == quoted and words.size > 1
+  } else if complaint.starts_with("That takes one whole number from 1 up") {
+    not has_one_number
+  } else if complaint == "That number is too large." {
+    has_one_number and words[1].to_int() is none
+  } else {
+    complaint.starts_with("Go where?") and words is ["go"]
+  }
+}
+
+test "the reason for refusing a line is true of that line" (seed: u32) {
+  var rng = random.new(seed)
+  for _ in 0..100 {
+    words = List.filled_by(rng.between(1, 3), _ => any_word(edit rng))
+    reason = complaint(words.join(" ")) else continue
+    expect is_true_of(reason, words)
+  }
 }
