@@ -23,7 +23,7 @@ SPEC.md is a short brief. These are the readings that were chosen.
 - A wrapped parcel may pass through its address. A bare arrival ends the trip, though it can still
   be undone.
 - A route on one line stops at the first refusal, and keeps the crossings before it. A line with a
-  word that can't be read does nothing.
+  word that can't be read does nothing, and the reply says why. A command has to begin its line.
 - Names and commands may be in any case, and any start of a country's name will do.
 - A stop shows the outermost 24 layers and counts the rest. `layers` shows them all.
 - Undoing more crossings than were made is refused. Undone crossings don't count toward the total,

@@ -28,40 +28,52 @@ pub fn parse(line: Str) -> Command {
   words = lower.split_in(separators).filter(word => not word.is_empty())
   first = words.first() else return :look
   rest = words[1..]
-  if plain_command(first) is some(command) {
-    if not rest.is_empty() {
-      fail Misread { message: "Type \"{first}\" on a line by itself." }
+  opening = keyword(first) else return :go(route(words))
+  match opening {
+    :alone(command) => {
+      if not rest.is_empty() {
+        fail Misread { message: "Type \"{first}\" on a line by itself." }
+      }
+
+      command
     }
-
-    return command
-  }
-
-  match first {
-    "undo" | "u" => :undo(if rest.is_empty() { 1 } else { number(rest, example: "undo 3") })
-    "play" => :play(number(rest, example: "play 2"))
-    "surprise" =>
+    :undo => :undo(if rest.is_empty() { 1 } else { number(rest, example: "undo 3") })
+    :play => :play(number(rest, example: "play 2"))
+    :surprise =>
       :surprise(if rest.is_empty() { none } else { number(rest, example: "surprise 42") })
-    "go" => :go(route(rest))
-    else => :go(route(words))
+    :go => :go(route(rest))
   }
 }
 
-table plain_command(word: Str) -> Command? {
-  "hint" or "h"           => :hint
-  "restart"               => :restart
-  "look"                  => :look
-  "layers" or "l"         => :layers
-  "map" or "m"            => :map
-  "list"                  => :list
-  "next" or "n"           => :next
-  "help" or "?"           => :help
-  "quit" or "exit" or "q" => :quit
+// A word that begins a command. It's either the whole command, or other words may follow it.
+type Keyword = alone(Command) | undo | play | surprise | go
+
+table keyword(word: Str) -> Keyword? {
+  "hint" or "h"           => :alone(:hint)
+  "restart"               => :alone(:restart)
+  "look"                  => :alone(:look)
+  "layers" or "l"         => :alone(:layers)
+  "map" or "m"            => :alone(:map)
+  "list"                  => :alone(:list)
+  "next" or "n"           => :alone(:next)
+  "help" or "?"           => :alone(:help)
+  "quit" or "exit" or "q" => :alone(:quit)
+  "undo" or "u"           => :undo
+  "play"                  => :play
+  "surprise"              => :surprise
+  "go"                    => :go
   else                    => none
 }
 
 fn number(words: [Str], example: Str) -> Positive {
-  if words is [word] and word.to_int() is some(value) and value >= 1 { return value }
-  fail Misread { message: "That takes one whole number from 1 up, as in \"{example}\"." }
+  wrong = Misread { message: "That takes one whole number from 1 up, as in \"{example}\"." }
+  [word] = words else fail wrong
+  value = word.parse_int() catch e {
+    if e is :malformed or word.starts_with("-") { fail wrong }
+    fail Misread { message: "That number is too large." }
+  }
+
+  Positive.of(value) else fail wrong
 }
 
 fn route(words: [Str]) -> List<Country> {
@@ -74,6 +86,10 @@ fn route(words: [Str]) -> List<Country> {
 
 // Any start of a name will do, since no two countries have the same initial.
 fn country(word: Str) -> Country {
+  if keyword(word) is not none {
+    fail Misread { message: "\"{word}\" is a command. Start a new line for it." }
+  }
+
   Country.all.first_where(country => country.name.starts_with(word)) else fail Misread {
     message: "No country or command is called \"{printf.replace_control_chars(word)}\". Try \"help\".",
   }
