@@ -53,3 +53,11 @@ test "prints each reply once and in order, and a misread line moves nothing" wit
       """
   })
 }
+
+test "a long route on one line is followed to its end" with scenarios {
+  with_tool(() => {
+    // The cuckoo clock starts in 2 layers. A northern lap adds 3, and a southern lap takes off 4.
+    route = "Bobbin Cruet Ambry ".repeat(202) + "d " + "e,f,g,d,".repeat(152)
+    expect run_command("4", input: route).stdout.contains("Delivered, bare, in 1,215 crossings!")
+  })
+}
