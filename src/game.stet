@@ -168,6 +168,11 @@ pub fn Game.respond(edit self, command: Command) -> Text {
     }
   }
 
+  // A surprise that the game picks has a number that a player can type.
+  claim if command is :next | :surprise(none) and @source is :surprise(number) {
+    1 <= number <= 99_999
+  }
+
   // What's drawn is the parcel that the game has. Whenever that changes, it's drawn again.
   claim if command is :layers {
     ink(result) == drawing(@trip.parcel.layers, @trip.parcel.layers.size)

@@ -110,6 +110,19 @@ test "after the last puzzle come surprises" {
   expect game.say("next").starts_with("== Surprise ")
 }
 
+test "random surprises vary, and each comes back by the number in its heading" {
+  var game = started(mailbag.puzzles.size), numbers = Set<Text>()
+  request = each("surprise", "next")
+  for _ in 0..3 {
+    page = game.say(request)
+    number = page.trim_prefix("== Surprise ").cut(':').0
+    expect game.say("surprise {number}") == page
+    numbers.add(number)
+  }
+
+  expect numbers.size > 1
+}
+
 test "typing what each hint says delivers a surprise in par" {
   var game = started(1)
   number = each(1, 42, Int.max_value())
