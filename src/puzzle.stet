@@ -15,6 +15,11 @@ pub type Puzzle {
 
 // Returns none if the parcel can't be delivered.
 pub fn Puzzle.of(title: Str, story: Str, atlas: Atlas, start: Parcel) -> Puzzle? {
+  claim if result is some(puzzle) { puzzle.guide.atlas == atlas and puzzle.start == start }
+  claim if result is none {
+    every limit: Int { not can_deliver(atlas, start.at, start.layers, limit) }
+  }
+
   guide = Guide(atlas)
   par = try guide.distance(start)
   Puzzle { title, story, guide, start, par }
