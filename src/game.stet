@@ -180,7 +180,11 @@ pub fn Game.respond(edit self, command: Command) -> Text {
 
   claim if command is :map { result == view.map(@trip.atlas, @trip.parcel.at) }
   claim if command is :go(_) { shows_stops(result, @trip, old @trip.length()) }
-  claim if command is :look or (command is not :go(_) and self != old self) {
+  claim if command is not :go(_) and self != old self { shows(result, @trip.parcel) }
+
+  // These draw it even if the game was already just as they leave it.
+  claim if command is :look | :restart | :next | :surprise(_) { shows(result, @trip.parcel) }
+  claim if command is :play(number) and 1 <= number <= mailbag.puzzles.size {
     shows(result, @trip.parcel)
   }
 
