@@ -7,6 +7,9 @@ SPEC.md is a short brief. These are the readings that were chosen.
   rule of its own.
 - **Can a border that swaps paper for felt be crossed in anything else?** No. Like the border that
   takes off burlap, it admits only the wrapper that it names, and so it refuses a bare gift.
+- **Should `map` have a row for a country with no way out?** It has none, so nothing is starred when
+  the parcel is in one, as after `c a b c d e` in puzzle 2. The heading still names the country. The
+  alternative is a row such as `* Etui  (no way out)` on the maps of puzzles 2 and 3.
 
 ## Rules that must always hold
 1. Wrappers come off in exactly the reverse of the order they went on. A border looks at the
@@ -32,7 +35,6 @@ SPEC.md is a short brief. These are the readings that were chosen.
 - A surprise has seven countries and takes 12 to 30 crossings. `surprise N` always gives the same
   puzzle for the same N, in every build. `next` gives a random one after the last puzzle, or after a
   surprise.
-- `map` names the country where the parcel is now, and stars its row. A country with no way out has
-  no row.
-- The game exits with 0 at `quit` or the end of its input, 1 if the input can't be read, and 2 for a
-  wrong command line.
+- `map` names the country where the parcel is now, and stars its row if it has one.
+- The game exits with 0 at `quit` or the end of its input, 1 if the input can't be read, 2 for a
+  wrong command line, 101 if its output can't be written, and 141 if its output pipe is closed.

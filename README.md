@@ -21,12 +21,14 @@ borders, `surprise` makes up a puzzle, and `help` has the rest. In the first puz
     Delivered, bare, in 3 crossings! Nobody could do it in fewer.
     Type "next" for another parcel.
 
-Hints don't search through parcels, so they need no limit on depth, and their time grows only in
-step with the number of layers. src/guide.stet explains how, and src/guide_proof.stet why it's right.
+Hints don't search through parcels, so they need no limit on depth, and finding the next crossing
+takes time in step with the number of layers. src/guide.stet explains how, and src/guide_proof.stet
+why it's right. Finding how far to undo repeats that work for a few earlier stops: about 20 of them
+after a million crossings.
 
 ## What's proved
 For any map and any layers:
-- A map has just the borders that were listed for it.
+- A map has just the borders that were listed for it, and a puzzle the map and parcel that it's given.
 - A border looks at and changes only the outermost layer, so wrappers come off in reverse order.
 - Until the gift is delivered, a crossing is allowed just when there's a border that admits the
   parcel. A gift counts as delivered just when it's at its address with no layers.
@@ -35,6 +37,7 @@ For any map and any layers:
 
 For every command, once its line has been read (`Game.respond` in src/game.stet):
 - A trip begins at its puzzle's start. `play`, `next` and `surprise` begin the right puzzle afresh.
+  A surprise that the game picks has a number from 1 to 99,999.
 - A route is followed up to its first refusal, which changes nothing. Nor does a hint or any other
   question, undoing more crossings than were made, or an unknown puzzle number.
 - `undo N` gives back exactly the parcel of N crossings ago, and `restart` the one that was posted.
@@ -49,13 +52,14 @@ For every command, once its line has been read (`Game.respond` in src/game.stet)
 - The game is given the command that was just read, and its reply is printed.
 
 ## What's only tested or checked
-- Tested: turning a line into a command, passing every command on to the game, and the exit codes.
+- Tested: turning a whole line into a command, the reason given when it can't be read, passing every
+  command on to the game once, and the exit codes 0, 1 and 2.
 - Tested: the rest of each reply, such as the list of exits, the reason for a refusal, the words for
   what a border does, a puzzle's stated length and the congratulations. `map` is proved to be given
   the parcel's map and country, but drawing them is only tested. A model player, who knows only the
   printed map, checks those replies in random games (src/player.tests).
-- Tested: that a surprise has seven countries, and is the same from one build to the next. 200
-  numbers are compared with what they've always given (test/surprises.py).
+- Tested: that random surprises vary, and that a surprise has seven countries and is the same from
+  one build to the next. 200 numbers are compared with what they've always given (test/surprises.py).
 - Tested: that working out hints and making up a puzzle come to an end. Hints are also compared with
   a plain search on random maps, and the built program is played with 300,000 layers.
 - Checked as it runs: indexes and sums, and that no border is listed twice. A count of crossings

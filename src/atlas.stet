@@ -1,7 +1,7 @@
 // The countries, the one-way borders between them, and what it means for a parcel to be delivered.
 import ./wrapping { Rule, Wrapper, is_admitted, rewrapped }
 
-// Each has a different initial, and none shares its initial with a command.
+// Each has a different initial, and no start of a name is a command.
 pub table Country | title: Str {
   ambry           | "Ambry"
   bobbin          | "Bobbin"
