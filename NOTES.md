@@ -1,15 +1,11 @@
 # Notes
 
 ## Open questions
-SPEC.md is a short brief. These are the readings that were chosen.
-- **Where do maps come from?** They are built in. The program reads no files and saves nothing.
-- **Does a border work both ways?** No. The way back, if there is one, is another border with a
-  rule of its own.
-- **Can a border that swaps paper for felt be crossed in anything else?** No. Like the border that
-  takes off burlap, it admits only the wrapper that it names, and so it refuses a bare gift.
-- **Should `map` have a row for a country with no way out?** It has none, so nothing is starred when
-  the parcel is in one, as after `c a b c d e` in puzzle 2. The heading still names the country. The
-  alternative is a row such as `* Etui  (no way out)` on the maps of puzzles 2 and 3.
+The ticket on puzzle files leaves these open. These are the readings that were chosen.
+- **Are extra spaces inside a title ignored too?** Yes. Each run of them becomes one, as in a story.
+- **Is a tab a space or a control character?** Inside a title or a story it's a control character.
+  Anywhere else it's a space. Marks that change the direction of text count as control characters.
+- **Is a file that isn't UTF-8 unreadable?** No. Its first such line is faulty, unless it's a comment.
 
 ## Rules that must always hold
 1. Wrappers come off in exactly the reverse of the order they went on. A border looks at the
@@ -21,20 +17,34 @@ SPEC.md is a short brief. These are the readings that were chosen.
 5. A refused crossing changes nothing, and undo gives me back exactly the parcel that I had.
 6. Every puzzle that I'm offered can be solved.
 7. The layers that I'm shown at each stop are the ones on my parcel, in their order.
+8. The puzzle that I play is exactly the one in the file, and loading an export gives the same map,
+   parcel and hints.
+9. A well-formed puzzle is refused as impossible only if no bare delivery exists, however long.
+   Otherwise its hints lead to a shortest one.
+10. A refused load, or any export, leaves my game as it was, and no existing file is ever changed.
 
 ## Other rules
+- Borders go one way. A swap admits only the wrapper that it names, and so it refuses a bare gift.
 - A wrapped parcel may pass through its address. A bare arrival ends the trip, though it can still
   be undone.
 - A route on one line stops at the first refusal, and keeps the crossings before it. A line with a
   word that can't be read does nothing, and the reply says why. A command has to begin its line.
-- Names and commands may be in any case, and any start of a country's name will do.
+- Names and commands may be in any case. A command word always wins, then a country's whole name,
+  then a start that only one name has. A shared start refuses the line, and lists every match.
+- In a loaded puzzle only its own countries can be named. In any other, all ten built-in ones can.
 - A stop shows the outermost 24 layers and counts the rest. `layers` shows them all.
 - Undoing more crossings than were made is refused. Undone crossings don't count toward the total,
   and hints are free.
-- Of two equally short deliveries, a hint picks the neighbor that's first in the alphabet.
+- Of two equally short deliveries, a hint picks the neighbor that's first in the alphabet. Maps and
+  exits are in that order too, and it ignores case.
 - A surprise has seven countries and takes 12 to 30 crossings. `surprise N` always gives the same
-  puzzle for the same N, in every build. `next` gives a random one after the last puzzle, or after a
-  surprise.
-- `map` names the country where the parcel is now, and stars its row if it has one.
+  puzzle for the same N, in every build. `next` gives a random one after the last puzzle, a
+  surprise or a loaded puzzle.
+- `map` names the country where the parcel is now, and stars its row. A country with no way out has
+  no row.
+- In a puzzle file, `->` needs a space on each side, and a colon needs none. An empty `story:` or
+  `layers:` is allowed, and counts as given. A wrapper may share its name with a country or a command.
+- `load` and `export` are command words, so no country can have those names.
 - The game exits with 0 at `quit` or the end of its input, 1 if the input can't be read, 2 for a
-  wrong command line, 101 if its output can't be written, and 141 if its output pipe is closed.
+  wrong command line or a refused `--load`, 101 if its output can't be written, and 141 if its output
+  pipe is closed.
