@@ -1,29 +1,39 @@
 // The countries, the one-way borders between them, and what it means for a parcel to be delivered.
-import ./wrapping { Rule, Wrapper, is_admitted, rewrapped }
-
-// Each has a different initial, and no start of a name is a command.
-pub table Country | title: Str {
-  ambry           | "Ambry"
-  bobbin          | "Bobbin"
-  cruet           | "Cruet"
-  doily           | "Doily"
-  etui            | "Etui"
-  fussmark        | "Fussmark"
-  grommet         | "Grommet"
-  kerfuffle       | "Kerfuffle"
-  tizzy           | "Tizzy"
-  wimple          | "Wimple"
-}
+import ./wrapping { Rule, Wrapper, is_admitted, rewrapped, wrapper_count }
 
 pub const country_count = 10
+
+// A country is known by its place in a puzzle's legend, which has its name.
+pub type Country = distinct u8 where it < country_count
+
+pub const all_countries: [Country; country_count] = [0, 1, 2, 3, 4, 5, 6, 7, 8, 9]
+
+// What a puzzle's countries and wrappers are called. The countries are in the order of the
+// alphabet, so going through them by number gives that order to maps, exits and hints.
+pub data Legend { countries: List<Text>, wrappers: List<Text> }
+  where countries.size <= country_count, wrappers.size <= wrapper_count, is_alphabetical(countries)
+
+fn is_alphabetical(names: [Text]) -> Bool {
+  every later, name in names {
+    names[..later].all(earlier => earlier.lower_ascii() < name.lower_ascii())
+  }
+}
+
+pub fn Legend.country(self, country: Country) -> Str { @countries[Int(country)] }
+
+pub fn Legend.wrapper(self, wrapper: Wrapper) -> Str { @wrappers[Int(wrapper)] }
 
 pub data Parcel { at: Country, layers: List<Wrapper> = [] }
 
 // At most one border leads from a country to another, so naming a neighbor names a crossing.
-pub type Atlas { pub readonly address: Country, rules: [[Rule?; country_count]; country_count] }
+pub type Atlas {
+  pub readonly legend: Legend,
+  pub readonly address: Country,
+  rules: [[Rule?; country_count]; country_count],
+}
 
-pub fn Atlas.new(address: Country, borders: [(Country, Country, Rule)]) -> Atlas {
-  claim result.address == address
+pub fn Atlas.new(legend: Legend, address: Country, borders: [(Country, Country, Rule)]) -> Atlas {
+  claim result.legend == legend and result.address == address
 
   // It has every border that's listed, and no others.
   claim every from: Country, to: Country, rule: Rule {
@@ -40,15 +50,17 @@ pub fn Atlas.new(address: Country, borders: [(Country, Country, Rule)]) -> Atlas
     rules[Int(from)][Int(to)] = rule
   }
 
-  Atlas { address, rules }
+  Atlas { legend, address, rules }
 }
+
+pub fn Atlas.name(self, country: Country) -> Str { @legend.country(country) }
 
 pub fn Atlas.border(self, from: Country, to: Country) -> Rule? { @rules[Int(from)][Int(to)] }
 
 pub fn Atlas.exits(self, from: Country) -> List<(Country, Rule)> {
   claim every to: Country, rule: Rule { result.has((to, rule)) == (@border(from, to) == rule) }
 
-  Country.all.filter_map(to => @border(from, to).map(rule => (to, rule)))
+  all_countries.filter_map(to => @border(from, to).map(rule => (to, rule)))
 }
 
 pub fn Atlas.is_delivered(self, parcel: Parcel) -> Bool {

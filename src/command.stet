@@ -1,6 +1,6 @@
 // Reads one line from the player.
 import printf
-import ./atlas { Country }
+import ./atlas { Country, Legend, all_countries }
 
 pub type Positive = Int where it >= 1
 
@@ -23,12 +23,12 @@ pub type Misread { pub readonly message: Text }
 
 const separators = ascii_set(" \t\r,")
 
-pub fn parse(line: Str) -> Command {
+pub fn parse(line: Str, legend: Legend) -> Command {
   lower = line.lower_ascii()
   words = lower.split_in(separators).filter(word => not word.is_empty())
   first = words.first() else return :look
   rest = words[1..]
-  opening = keyword(first) else return :go(route(words))
+  opening = keyword(first) else return :go(route(words, legend))
   match opening {
     :alone(command) => {
       if not rest.is_empty() {
@@ -41,7 +41,7 @@ pub fn parse(line: Str) -> Command {
     :play => :play(number(rest, example: "play 2"))
     :surprise =>
       :surprise(if rest.is_empty() { none } else { number(rest, example: "surprise 42") })
-    :go => :go(route(rest))
+    :go => :go(route(rest, legend))
   }
 }
 
@@ -76,21 +76,24 @@ fn number(words: [Str], example: Str) -> Positive {
   Positive.of(value) else fail wrong
 }
 
-fn route(words: [Str]) -> List<Country> {
+fn route(words: [Str], legend: Legend) -> List<Country> {
   if words.is_empty() {
     fail Misread { message: "Go where? Name a country, as in \"go Bobbin\"." }
   }
 
-  words.map(word => country(word))
+  words.map(word => country(word, legend))
 }
 
 // Any start of a name will do, since no two countries have the same initial.
-fn country(word: Str) -> Country {
+fn country(word: Str, legend: Legend) -> Country {
   if keyword(word) is not none {
     fail Misread { message: "\"{word}\" is a command. Start a new line for it." }
   }
 
-  Country.all.first_where(country => country.name.starts_with(word)) else fail Misread {
-    message: "No country or command is called \"{printf.replace_control_chars(word)}\". Try \"help\".",
-  }
+  all_countries[..legend.countries.size].first_where(
+    country => legend.country(country).first_bytes(word.size).bytes.equals_no_case_ascii(word)
+  )
+    else fail Misread {
+      message: "No country or command is called \"{printf.replace_control_chars(word)}\". Try \"help\".",
+    }
 }

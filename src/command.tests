@@ -1,39 +1,41 @@
 import random
+import ./stock { bobbin, cruet, doily, grommet }
+
+fn typed(line: Str) -> Command { parse(line, stock.legend) }
 
 test "every start of a country's name means that country, and no command" {
-  country = each(Country.all)
-  for size in 1..=country.title.size {
-    expect parse(country.title.first_bytes(size)) == :go([country])
-  }
+  country = each(all_countries)
+  name = stock.legend.country(country)
+  for size in 1..=name.size { expect typed(name.first_bytes(size)) == :go([country]) }
 }
 
 test "a line may name a whole route" {
-  expect parse("  b, CRUET\tdoi ") == :go([:bobbin, :cruet, :doily])
-  expect parse("go g") == :go([:grommet])
+  expect typed("  b, CRUET\tdoi ") == :go([bobbin, cruet, doily])
+  expect typed("go g") == :go([grommet])
 }
 
 test "commands" {
-  expect parse("") == :look
-  expect parse("Hint") == :hint
-  expect parse("u") == :undo(1)
-  expect parse("undo 12") == :undo(12)
-  expect parse("play 3") == :play(3)
-  expect parse("surprise") == :surprise(none)
-  expect parse("surprise 42") == :surprise(42)
+  expect typed("") == :look
+  expect typed("Hint") == :hint
+  expect typed("u") == :undo(1)
+  expect typed("undo 12") == :undo(12)
+  expect typed("play 3") == :play(3)
+  expect typed("surprise") == :surprise(none)
+  expect typed("surprise 42") == :surprise(42)
 }
 
 test "each command answers to the words that help gives for it" {
-  expect parse(each("hint", "h")) == :hint
-  expect parse(each("undo", "u")) == :undo(1)
-  expect parse("u 3") == :undo(3)
-  expect parse("restart") == :restart
-  expect parse("look") == :look
-  expect parse(each("layers", "l")) == :layers
-  expect parse(each("map", "m")) == :map
-  expect parse("list") == :list
-  expect parse(each("next", "n")) == :next
-  expect parse("help") == :help
-  expect parse(each("quit", "q")) == :quit
+  expect typed(each("hint", "h")) == :hint
+  expect typed(each("undo", "u")) == :undo(1)
+  expect typed("u 3") == :undo(3)
+  expect typed("restart") == :restart
+  expect typed("look") == :look
+  expect typed(each("layers", "l")) == :layers
+  expect typed(each("map", "m")) == :map
+  expect typed("list") == :list
+  expect typed(each("next", "n")) == :next
+  expect typed("help") == :help
+  expect typed(each("quit", "q")) == :quit
 }
 
 test "lines that make no sense are refused whole" {
@@ -48,18 +50,18 @@ test "lines that make no sense are refused whole" {
     "play",
     "play 99999999999999999999",
   )
-  expect parse(line) fails Misread { .. }
+  expect typed(line) fails Misread { .. }
 }
 
 test "no line panics, or gets a control character echoed" (line: Text) {
-  _ = parse(line) catch e {
+  _ = typed(line) catch e {
     expect not e.message.char_list().any(c => c.is_unsafe_to_print())
   }
 }
 
 // What the player is told, or none if the line can be read.
 fn complaint(line: Str) -> Text? {
-  _ = parse(line) catch e { return e.message }
+  _ = typed(line) catch e { return e.message }
   none
 }
 
@@ -81,7 +83,8 @@ const command_words: List<Text> = [
 fn any_word(edit rng: random.Rng) -> Text {
   match rng.below(4) {
     0 => command_words[rng.below(command_words.size)]
-    1 => Country.all[rng.below(Country.all.size)].name.first_bytes(rng.between(1, 9))
+    1 => stock.legend.countries[rng.below(all_countries.size)].lower_ascii()
+      .first_bytes(rng.between(1, 9))
     2 => List.filled_by(rng.between(1, 24), _ => "{rng.below(10)}").join("")
     else => ["atlantis", "bobbins", "hints", "-1", "-99999999999999999999", "1.5"][rng.below(6)]
   }
@@ -99,7 +102,7 @@ fn is_true_of(complaint: Str, words: [Text]) -> Bool {
   if complaint.starts_with("No country or command is called") {
     words.any(word => word == quoted)
       and not is_command
-      and not Country.all.any(country => country.name.starts_with(quoted))
+      and not stock.legend.countries.any(name => name.lower_ascii().starts_with(quoted))
   } else if complaint.ends_with("is a command. Start a new line for it.") {
     is_command and words[1..].any(word => word == quoted)
   } else if complaint.ends_with("on a line by itself.") {

@@ -1,5 +1,5 @@
 // A sitting at the post office: takes the player's commands, and returns what to print.
-import ./atlas { Country, Parcel, can_deliver, can_deliver_via }
+import ./atlas { Atlas, Country, Legend, Parcel, can_deliver, can_deliver_via }
 import ./command { Command, Positive }
 import ./mailbag
 import ./puzzle { Puzzle }
@@ -75,26 +75,29 @@ spec fn Game.has_followed(self, earlier: Game, route: [Country]) -> Bool {
 }
 
 // Whether the reply says where the parcel is, and draws its layers.
-spec fn shows(reply: [u8], parcel: Parcel) -> Bool {
-  ink(reply).contains(ink("The parcel is in " + parcel.at.title + ":") + drawing(parcel.layers, 24))
+spec fn shows(reply: [u8], trip: Trip) -> Bool {
+  heading = "The parcel is in " + trip.atlas.name(trip.parcel.at) + ":"
+  ink(reply).contains(ink(heading) + drawing(trip.atlas.legend, trip.parcel.layers, 24))
 }
 
 // What has to be said of each crossing after the first `began`: the border, what it did, and the
 // layers that it left.
-spec fn stops(address: Country, start: Parcel, history: [Crossing], began: Int) -> [u8] {
+spec fn stops(atlas: Atlas, start: Parcel, history: [Crossing], began: Int) -> [u8] {
   if history.size <= max(began, 0) { return [] }
 
   last = history[history.size - 1]
   layers = layers_after(start, history)
   warning = "This is the address, but nobody will sign for it while it's wrapped."
-  stops(address, start, history[..history.size - 1], began)
-    + ink("The border into " + last.to.title + " " + view.effect(last.rule) + ".")
-    + drawing(layers, 24)
-    + if last.to == address and layers.size > 0 { ink(warning) } else { [] }
+  stops(atlas, start, history[..history.size - 1], began)
+    + ink(
+      "The border into " + atlas.name(last.to) + " " + view.effect(atlas.legend, last.rule) + "."
+    )
+    + drawing(atlas.legend, layers, 24)
+    + if last.to == atlas.address and layers.size > 0 { ink(warning) } else { [] }
 }
 
 spec fn shows_stops(reply: [u8], trip: Trip, began: Int) -> Bool {
-  ink(reply).starts_with(stops(trip.atlas.address, trip.start, trip.crossings, began))
+  ink(reply).starts_with(stops(trip.atlas, trip.start, trip.crossings, began))
 }
 
 fn Game.new(source: Source, puzzle: Puzzle) -> Game {
@@ -115,8 +118,10 @@ pub fn Game.numbered(number: Int) -> Game? {
   }
 }
 
+pub fn Game.legend(self) -> read Legend { @trip.atlas.legend }
+
 pub fn Game.introduction(self) -> Text {
-  claim shows(result, @trip.parcel)
+  claim shows(result, @trip)
 
   heading = match @source {
     :numbered(number) => "Puzzle {number}"
@@ -175,29 +180,27 @@ pub fn Game.respond(edit self, command: Command) -> Text {
 
   // What's drawn is the parcel that the game has. Whenever that changes, it's drawn again.
   claim if command is :layers {
-    ink(result) == drawing(@trip.parcel.layers, @trip.parcel.layers.size)
+    ink(result) == drawing(@legend(), @trip.parcel.layers, @trip.parcel.layers.size)
   }
 
   claim if command is :map { result == view.map(@trip.atlas, @trip.parcel.at) }
   claim if command is :go(_) { shows_stops(result, @trip, old @trip.length()) }
-  claim if command is not :go(_) and self != old self { shows(result, @trip.parcel) }
+  claim if command is not :go(_) and self != old self { shows(result, @trip) }
 
   // These draw it even if the game was already just as they leave it.
-  claim if command is :look | :restart | :next | :surprise(_) { shows(result, @trip.parcel) }
-  claim if command is :play(number) and 1 <= number <= mailbag.puzzles.size {
-    shows(result, @trip.parcel)
-  }
+  claim if command is :look | :restart | :next | :surprise(_) { shows(result, @trip) }
+  claim if command is :play(number) and 1 <= number <= mailbag.puzzles.size { shows(result, @trip) }
 
   match command {
     :go(route) => @go(route)
     :hint => @hint()
     :undo(count) => @undo(count)
     :restart => {
-      @trip = Trip(@trip.atlas, @puzzle.start)
+      @trip = Trip(@puzzle.guide.atlas, @puzzle.start)
       "Returned to sender.\n{@look()}"
     }
     :look => @look()
-    :layers => view.layers(@trip.parcel.layers, shown: @trip.parcel.layers.size)
+    :layers => view.layers(@legend(), @trip.parcel.layers, shown: @trip.parcel.layers.size)
     :map => view.map(@trip.atlas, @trip.parcel.at)
     :list => list()
     :play(number) => @play(number)
@@ -236,11 +239,11 @@ fn Game.surprise(edit self, chosen: Int?) -> Text {
 }
 
 fn Game.look(self) -> Text {
-  claim shows(result, @trip.parcel)
+  claim shows(result, @trip)
 
-  heading = "The parcel is in {@trip.parcel.at.title}:"
-  reply = "{heading}\n{view.layers(@trip.parcel.layers)}\n{@outlook()}"
-  prove appears_at(ink(reply), ink(heading) + drawing(@trip.parcel.layers, 24), 0)
+  heading = "The parcel is in {@trip.atlas.name(@trip.parcel.at)}:"
+  reply = "{heading}\n{view.layers(@legend(), @trip.parcel.layers)}\n{@outlook()}"
+  prove appears_at(ink(reply), ink(heading) + drawing(@legend(), @trip.parcel.layers, 24), 0)
   reply
 }
 
@@ -270,7 +273,7 @@ fn Game.go(edit self, route: [Country]) -> Text {
     invariant @trip.length() == old @trip.length() + index
     invariant @has_followed(old self, route[..index])
     invariant ink_of_all(lines)
-      == stops(@trip.atlas.address, @trip.start, @trip.crossings, old @trip.length())
+      == stops(@trip.atlas, @trip.start, @trip.crossings, old @trip.length())
 
     rule = @trip.cross(to) catch refusal {
       lines.push(explain(refusal, @trip, to))
@@ -278,8 +281,8 @@ fn Game.go(edit self, route: [Country]) -> Text {
       break
     }
 
-    lines.push("The border into {to.title} {view.effect(rule)}.")
-    lines.push(view.layers(@trip.parcel.layers))
+    lines.push("The border into {@trip.atlas.name(to)} {view.effect(@legend(), rule)}.")
+    lines.push(view.layers(@legend(), @trip.parcel.layers))
     if to == @trip.atlas.address and not @trip.is_delivered() {
       lines.push("This is the address, but nobody will sign for it while it's wrapped.")
     }
@@ -290,17 +293,18 @@ fn Game.go(edit self, route: [Country]) -> Text {
 }
 
 fn explain(refusal: Refusal, trip: Trip, to: Country) -> Text {
+  (here, there) = (trip.atlas.name(trip.parcel.at), trip.atlas.name(to))
   match refusal {
-    :already_delivered => "The gift has arrived, and is staying in {trip.parcel.at.title}."
-    :no_border => "No border leads from {trip.parcel.at.title} to {to.title}."
+    :already_delivered => "The gift has arrived, and is staying in {here}."
+    :no_border => "No border leads from {here} to {there}."
     :needs(wrapper) => {
       found = if trip.parcel.layers.last() is some(outermost) {
-        outermost.name
+        trip.atlas.legend.wrapper(outermost)
       } else {
         "a bare gift"
       }
 
-      "Refused! The border into {to.title} admits only {wrapper.name}, and sees {found}."
+      "Refused! The border into {there} admits only {trip.atlas.legend.wrapper(wrapper)}, and sees {found}."
     }
   }
 }
@@ -322,11 +326,13 @@ spec fn is_true_hint(reply: [u8], trip: Trip) -> Bool {
     reply == "The gift has already been delivered."
   } else if any limit: Int { can_deliver(trip.atlas, at, layers, limit) } {
     any to: Country, left: Size {
-      says_to_cross(reply, to, left)
+      says_to_cross(reply, trip.atlas.name(to), left)
         and can_deliver_via(trip.atlas, at, layers, to, left)
         and not can_deliver(trip.atlas, at, layers, left - 1)
         and every other: Country {
-          if can_deliver_via(trip.atlas, at, layers, other, left) { to.title <= other.title }
+          if can_deliver_via(trip.atlas, at, layers, other, left) {
+            trip.atlas.name(to).lower_ascii() <= trip.atlas.name(other).lower_ascii()
+          }
         }
     }
   } else {
@@ -336,11 +342,11 @@ spec fn is_true_hint(reply: [u8], trip: Trip) -> Bool {
   }
 }
 
-spec fn says_to_cross(reply: [u8], to: Country, left: Int) -> Bool {
+spec fn says_to_cross(reply: [u8], to: [u8], left: Int) -> Bool {
   opaque
 
   count = decimal_with_commas(left) + if left == 1 { " crossing" } else { " crossings" }
-  reply == "Hint: go to " + to.title + ". The shortest delivery from here takes " + count + "."
+  reply == "Hint: go to " + to + ". The shortest delivery from here takes " + count + "."
 }
 
 spec fn says_to_undo(reply: [u8], count: Int) -> Bool {
@@ -360,15 +366,15 @@ fn Game.hint(self) -> Text {
     :hopeless => advice_to_undo(@undos_to_recover())
     :cross(to, left) => {
       prove can_deliver(@trip.atlas, @trip.parcel.at, @trip.parcel.layers, left)
-      advice_to_cross(to, left)
+      advice_to_cross(@trip.atlas.name(to), left)
     }
   }
 }
 
-fn advice_to_cross(to: Country, left: Size) -> Text {
+fn advice_to_cross(to: Str, left: Size) -> Text {
   claim says_to_cross(result, to, left)
 
-  "Hint: go to {to.title}. The shortest delivery from here takes {crossings(left)}."
+  "Hint: go to {to}. The shortest delivery from here takes {crossings(left)}."
 }
 
 fn advice_to_undo(count: Int) -> Text {

@@ -1,9 +1,10 @@
 import random
+import ./atlas { all_countries }
 import ./player { Player }
 
 fn started(number: Int) -> Game { Game.numbered(number) else panic("there's such a puzzle") }
 
-fn Game.say(edit self, line: Str) -> Text { @respond(command.parse(line)) }
+fn Game.say(edit self, line: Str) -> Text { @respond(command.parse(line, @legend())) }
 
 test "each stop on a route shows its layers, and a wrapped arrival doesn't count" {
   var game = started(1)
@@ -163,12 +164,12 @@ fn any_route(edit rng: random.Rng, game: Game) -> List<Text> {
   for _ in 0..rng.between(1, 6) {
     exits = game.trip.atlas.exits(at)
     at = if exits.is_empty() or rng.below(12) == 0 {
-      Country.all[rng.below(Country.all.size)]
+      all_countries[rng.below(all_countries.size)]
     } else {
       exits[rng.below(exits.size)].0
     }
 
-    route.push(at.title)
+    route.push(game.legend().country(at))
   }
 
   route

@@ -6,9 +6,11 @@
 // second as its layer comes off. The cost of a whole parcel is then found a layer at a time.
 part guide_proof
 
-import ./atlas { Atlas, Country, Parcel, can_deliver, can_deliver_via, country_count }
+import ./atlas {
+  Atlas, Country, Parcel, all_countries, can_deliver, can_deliver_via, country_count,
+}
 import ./trip { Trip }
-import ./wrapping { Rule, Wrapper, is_admitted, rewrapped, wrapper_count }
+import ./wrapping { Rule, Wrapper, all_wrappers, is_admitted, rewrapped, wrapper_count }
 
 // A number of crossings, or none for what can't be done.
 type Cost = Size?
@@ -49,7 +51,7 @@ fn Chart.shed_then(self, wrapper: Wrapper, from: Country, onward: Costs) -> Cost
   }
 
   var best: Cost = none
-  for end in Country.all {
+  for end in all_countries {
     best = cheaper(best, plus(@shed(wrapper, from, end), onward[Int(end)]))
   }
 
@@ -63,7 +65,7 @@ fn Chart.shed_both(self, outer: Wrapper, inner: Wrapper, from: Country, end: Cou
   }
 
   var best: Cost = none
-  for middle in Country.all {
+  for middle in all_countries {
     best = cheaper(best, plus(@shed(outer, from, middle), @shed(inner, middle, end)))
   }
 
@@ -101,7 +103,7 @@ fn Chart.best_shed(self, atlas: Atlas, wrapper: Wrapper, from: Country, end: Cou
   claim is_best_shed(atlas, self, wrapper, from, end, result)
 
   var best: Cost = none
-  for done, to in Country.all {
+  for done, to in all_countries {
     invariant every limit: Int {
       is_within(best, limit) == any tried: Country {
         Int(tried) < done and sheds_via(atlas, self, wrapper, from, tried, end, limit)
@@ -121,7 +123,7 @@ fn Chart.best_bare(self, atlas: Atlas, from: Country) -> Cost {
   if from == atlas.address { return 0 }
 
   var best: Cost = none
-  for to in Country.all {
+  for to in all_countries {
     rule = atlas.border(from, to) else continue
     best = cheaper(best, plus(1, @bare_after(rule, to)))
   }
@@ -131,7 +133,7 @@ fn Chart.best_bare(self, atlas: Atlas, from: Country) -> Cost {
 
 inline fn costs_by(cost_for: fn(Country) -> Cost) -> Costs {
   var costs = impossible
-  for country in Country.all { costs[Int(country)] = cost_for(country) }
+  for country in all_countries { costs[Int(country)] = cost_for(country) }
   costs
 }
 
@@ -141,7 +143,7 @@ fn Chart.best_sheds(self, atlas: Atlas, wrapper: Wrapper) -> [Costs; country_cou
   }
 
   var rows = [impossible; country_count]
-  for from in Country.all {
+  for from in all_countries {
     rows[Int(from)] = costs_by(end => @best_shed(atlas, wrapper, from, end))
   }
 
@@ -153,7 +155,7 @@ fn Chart.improved(self, atlas: Atlas) -> Chart {
   claim is_improvement(atlas, self, result)
 
   var shedding = @shedding
-  for wrapper in Wrapper.all { shedding[Int(wrapper)] = @best_sheds(atlas, wrapper) }
+  for wrapper in all_wrappers { shedding[Int(wrapper)] = @best_sheds(atlas, wrapper) }
   Chart { shedding, bare: costs_by(from => @best_bare(atlas, from)) }
 }
 
@@ -236,7 +238,7 @@ pub fn Guide.hint(self, parcel: Parcel) -> Hint {
   claim if result is :cross(to, crossings) {
     every other: Country {
       if can_deliver_via(@atlas, parcel.at, parcel.layers, other, crossings) {
-        to.title <= other.title
+        @atlas.name(to).lower_ascii() <= @atlas.name(other).lower_ascii()
       }
     }
   }
@@ -244,7 +246,7 @@ pub fn Guide.hint(self, parcel: Parcel) -> Hint {
   if @atlas.is_delivered(parcel) { return :delivered }
 
   var best: Hint = :hopeless
-  for done, to in Country.all {
+  for done, to in all_countries {
     invariant every tried: Country, limit: Int {
       if Int(tried) < done and can_deliver_via(@atlas, parcel.at, parcel.layers, tried, limit) {
         best is :cross(chosen, fewest)

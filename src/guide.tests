@@ -1,4 +1,5 @@
 import random
+import ./stock { ambry, bobbin, burlap, cruet, doily, etui, felt, oilcloth, paper, wimple }
 
 // Follows the hints to the end, and returns how many crossings that took.
 fn follow_hints(guide: Guide, start: Parcel) -> Int? {
@@ -56,8 +57,8 @@ fn search(
 test "agrees with trying every route" (seed: u32) {
   // Few countries and wrappers make routes cross each other often.
   var rng = random.new(seed), borders = List<(Country, Country, Rule)>()
-  countries = rng.sample(Country.all, 4)
-  wrappers = rng.sample(Wrapper.all, 2)
+  countries = rng.sample(all_countries, 4)
+  wrappers = rng.sample(all_wrappers, 2)
   for from in countries {
     for to in rng.sample(countries, 2) {
       (a, b) = (wrappers[rng.below(2)], wrappers[rng.below(2)])
@@ -66,7 +67,7 @@ test "agrees with trying every route" (seed: u32) {
     }
   }
 
-  guide = Guide(Atlas(countries[0], borders))
+  guide = Guide(Atlas(stock.legend, countries[0], borders))
   for at in countries {
     start = Parcel { at, layers: List.filled_by(rng.below(4), _ => wrappers[rng.below(2)]) }
     crossings = follow_hints(guide, start)
@@ -75,51 +76,51 @@ test "agrees with trying every route" (seed: u32) {
   }
 }
 
-const two_laundries = Atlas(:bobbin, [
-  (:ambry, :bobbin, :remove(:paper)),
-  (:bobbin, :ambry, :remove(:paper)),
-  (:ambry, :cruet, :add(:paper)),
-  (:cruet, :ambry, :add(:paper)),
+const two_laundries = Atlas(stock.legend, bobbin, [
+  (ambry, bobbin, :remove(paper)),
+  (bobbin, ambry, :remove(paper)),
+  (ambry, cruet, :add(paper)),
+  (cruet, ambry, :add(paper)),
 ])
 
 test "says that there's no delivery even where routes go on forever" {
   // Paper comes and goes two layers at a time, apart from the last step into Bobbin.
-  expect Guide(two_laundries).hint(Parcel { at: :ambry }) == :hopeless
+  expect Guide(two_laundries).hint(Parcel { at: ambry }) == :hopeless
 }
 
 test "the innermost of 100,000 layers decides the hint" {
   guide = Guide(two_laundries)
-  var parcel = Parcel { at: :ambry, layers: List.filled(100_001, Wrapper.paper) }
-  expect guide.hint(parcel) == :cross(:bobbin, 100_001)
-  parcel.layers[0] = :felt
+  var parcel = Parcel { at: ambry, layers: List.filled(100_001, paper) }
+  expect guide.hint(parcel) == :cross(bobbin, 100_001)
+  parcel.layers[0] = felt
   expect guide.hint(parcel) == :hopeless
 }
 
 test "a detour can be far longer than the map" {
   // Each wrapper can only be shed by trading it for two of the next kind.
-  doubling = Atlas(:ambry, [
-    (:ambry, :bobbin, :swap(:oilcloth, :burlap)),
-    (:bobbin, :ambry, :add(:burlap)),
-    (:ambry, :cruet, :swap(:burlap, :paper)),
-    (:cruet, :ambry, :add(:paper)),
-    (:ambry, :doily, :swap(:paper, :felt)),
-    (:doily, :ambry, :add(:felt)),
-    (:ambry, :etui, :remove(:felt)),
-    (:etui, :ambry, :open),
+  doubling = Atlas(stock.legend, ambry, [
+    (ambry, bobbin, :swap(oilcloth, burlap)),
+    (bobbin, ambry, :add(burlap)),
+    (ambry, cruet, :swap(burlap, paper)),
+    (cruet, ambry, :add(paper)),
+    (ambry, doily, :swap(paper, felt)),
+    (doily, ambry, :add(felt)),
+    (ambry, etui, :remove(felt)),
+    (etui, ambry, :open),
   ])
-  expect follow_hints(Guide(doubling), Parcel { at: :ambry, layers: [:oilcloth] }) == 30
+  expect follow_hints(Guide(doubling), Parcel { at: ambry, layers: [oilcloth] }) == 30
 }
 
 test "a tie goes to the neighbor that's first in the alphabet, but a shorter route beats it" {
-  guide = Guide(Atlas(:etui, [
-    (:ambry, :wimple, :open),
-    (:ambry, :cruet, :add(:felt)),
-    (:ambry, :doily, :open),
-    (:ambry, :bobbin, :open),
-    (:bobbin, :doily, :open),
-    (:cruet, :etui, :remove(:felt)),
-    (:doily, :etui, :open),
-    (:wimple, :etui, :open),
+  guide = Guide(Atlas(stock.legend, etui, [
+    (ambry, wimple, :open),
+    (ambry, cruet, :add(felt)),
+    (ambry, doily, :open),
+    (ambry, bobbin, :open),
+    (bobbin, doily, :open),
+    (cruet, etui, :remove(felt)),
+    (doily, etui, :open),
+    (wimple, etui, :open),
   ]))
-  expect guide.hint(Parcel { at: :ambry }) == :cross(:cruet, 2)
+  expect guide.hint(Parcel { at: ambry }) == :cross(cruet, 2)
 }

@@ -179,7 +179,7 @@ spec fn first_leg(
 
   prove (under + [outermost])[..under.size] == under
 
-  end = Country.all.first_where(
+  end = all_countries.first_where(
     end => chart.shed(outermost, at, end) is some(spent)
       and is_charted(chart, end, under, limit - spent)
   ) else at
@@ -238,7 +238,7 @@ proof fn has_first_crossing(
   (end, spent) = first_leg(chart, at, under, outermost, limit)
   prove is_best_shed(atlas, chart, outermost, at, end, chart.shed(outermost, at, end))
   prove is_within(chart.shed(outermost, at, end), spent)
-  if Country.all.first_where(to => sheds_via(atlas, chart, outermost, at, to, end, spent))
+  if all_countries.first_where(to => sheds_via(atlas, chart, outermost, at, to, end, spent))
         is some(to)
       and atlas.border(at, to) is some(rule) {
     join_after(chart, rule, to, under, outermost, end, spent - 1, limit - 1)
@@ -315,7 +315,7 @@ proof fn one_crossing(atlas: Atlas, chart: Chart, at: Country, layers: [Wrapper]
       has_first_crossing(atlas, chart, at, under, outermost, limit)
     }
 
-    if Country.all.first_where(to => is_charted_via(atlas, chart, at, layers, to, limit))
+    if all_countries.first_where(to => is_charted_via(atlas, chart, at, layers, to, limit))
         is some(to) {
       no_better_crossing(atlas, chart, at, under, outermost, to, limit)
     }

@@ -1,6 +1,10 @@
 // The numbered puzzles, easiest first.
 import ./atlas { Atlas, Country, Parcel }
 import ./puzzle { Puzzle }
+import ./stock {
+  ambry, bobbin, burlap, cruet, doily, etui, felt, fussmark, grommet, kerfuffle, oilcloth, paper,
+  tizzy, wimple,
+}
 import ./wrapping { Rule, Wrapper }
 
 pub const puzzles: List<Puzzle> = [
@@ -23,7 +27,7 @@ fn posted(
   layers: [Wrapper],
   borders: [(Country, Country, Rule)],
 ) -> Puzzle {
-  Puzzle.of(title, story, Atlas(address, borders), Parcel { at: :ambry, layers })
+  Puzzle.of(title, story, Atlas(stock.legend, address, borders), Parcel { at: ambry, layers })
     else panic("a numbered puzzle has no solution")
 }
 
@@ -32,14 +36,14 @@ fn scarf() -> Puzzle {
   posted(
     "A Scarf for Aunt Odile",
     story,
-    :doily,
+    doily,
     [],
     [
-      (:ambry, :bobbin, :add(:oilcloth)),
-      (:bobbin, :cruet, :open),
-      (:bobbin, :doily, :open),
-      (:cruet, :doily, :remove(:oilcloth)),
-      (:doily, :bobbin, :open),
+      (ambry, bobbin, :add(oilcloth)),
+      (bobbin, cruet, :open),
+      (bobbin, doily, :open),
+      (cruet, doily, :remove(oilcloth)),
+      (doily, bobbin, :open),
     ],
   )
 }
@@ -49,16 +53,16 @@ fn marmalade() -> Puzzle {
   posted(
     "Marmalade for the Twins",
     story,
-    :etui,
+    etui,
     [],
     [
-      (:ambry, :bobbin, :add(:paper)),
-      (:ambry, :cruet, :add(:burlap)),
-      (:bobbin, :cruet, :swap(:paper, :felt)),
-      (:cruet, :ambry, :open),
-      (:cruet, :doily, :remove(:felt)),
-      (:doily, :bobbin, :add(:oilcloth)),
-      (:doily, :etui, :remove(:burlap)),
+      (ambry, bobbin, :add(paper)),
+      (ambry, cruet, :add(burlap)),
+      (bobbin, cruet, :swap(paper, felt)),
+      (cruet, ambry, :open),
+      (cruet, doily, :remove(felt)),
+      (doily, bobbin, :add(oilcloth)),
+      (doily, etui, :remove(burlap)),
     ],
   )
 }
@@ -68,18 +72,18 @@ fn teapot() -> Puzzle {
   posted(
     "A Teapot for the Vicar",
     story,
-    :fussmark,
+    fussmark,
     [],
     [
-      (:ambry, :bobbin, :add(:oilcloth)),
-      (:ambry, :cruet, :add(:paper)),
-      (:ambry, :doily, :remove(:burlap)),
-      (:bobbin, :ambry, :add(:burlap)),
-      (:bobbin, :cruet, :swap(:oilcloth, :paper)),
-      (:cruet, :ambry, :swap(:paper, :felt)),
-      (:doily, :ambry, :open),
-      (:doily, :etui, :remove(:oilcloth)),
-      (:etui, :fussmark, :remove(:felt)),
+      (ambry, bobbin, :add(oilcloth)),
+      (ambry, cruet, :add(paper)),
+      (ambry, doily, :remove(burlap)),
+      (bobbin, ambry, :add(burlap)),
+      (bobbin, cruet, :swap(oilcloth, paper)),
+      (cruet, ambry, :swap(paper, felt)),
+      (doily, ambry, :open),
+      (doily, etui, :remove(oilcloth)),
+      (etui, fussmark, :remove(felt)),
     ],
   )
 }
@@ -89,17 +93,17 @@ fn cuckoo_clock() -> Puzzle {
   posted(
     "A Cuckoo Clock for Cousin Bram",
     story,
-    :doily,
-    [:paper, :paper],
+    doily,
+    [paper, paper],
     [
-      (:ambry, :bobbin, :add(:paper)),
-      (:ambry, :doily, :open),
-      (:bobbin, :cruet, :add(:paper)),
-      (:cruet, :ambry, :add(:paper)),
-      (:doily, :etui, :remove(:paper)),
-      (:etui, :fussmark, :remove(:paper)),
-      (:fussmark, :grommet, :remove(:paper)),
-      (:grommet, :doily, :remove(:paper)),
+      (ambry, bobbin, :add(paper)),
+      (ambry, doily, :open),
+      (bobbin, cruet, :add(paper)),
+      (cruet, ambry, :add(paper)),
+      (doily, etui, :remove(paper)),
+      (etui, fussmark, :remove(paper)),
+      (fussmark, grommet, :remove(paper)),
+      (grommet, doily, :remove(paper)),
     ],
   )
 }
@@ -109,19 +113,19 @@ fn kite() -> Puzzle {
   posted(
     "A Kite for Little Ines",
     story,
-    :fussmark,
+    fussmark,
     [],
     [
-      (:ambry, :cruet, :remove(:paper)),
-      (:ambry, :etui, :add(:felt)),
-      (:bobbin, :etui, :swap(:oilcloth, :paper)),
-      (:cruet, :ambry, :remove(:burlap)),
-      (:cruet, :etui, :open),
-      (:cruet, :fussmark, :open),
-      (:doily, :ambry, :add(:paper)),
-      (:etui, :ambry, :add(:paper)),
-      (:etui, :doily, :add(:burlap)),
-      (:fussmark, :bobbin, :swap(:felt, :oilcloth)),
+      (ambry, cruet, :remove(paper)),
+      (ambry, etui, :add(felt)),
+      (bobbin, etui, :swap(oilcloth, paper)),
+      (cruet, ambry, :remove(burlap)),
+      (cruet, etui, :open),
+      (cruet, fussmark, :open),
+      (doily, ambry, :add(paper)),
+      (etui, ambry, :add(paper)),
+      (etui, doily, :add(burlap)),
+      (fussmark, bobbin, :swap(felt, oilcloth)),
     ],
   )
 }
@@ -131,22 +135,22 @@ fn accordion() -> Puzzle {
   posted(
     "An Accordion for the Lighthouse Keeper",
     story,
-    :grommet,
+    grommet,
     [],
     [
-      (:ambry, :etui, :add(:felt)),
-      (:ambry, :fussmark, :add(:paper)),
-      (:bobbin, :grommet, :remove(:oilcloth)),
-      (:cruet, :ambry, :remove(:felt)),
-      (:cruet, :etui, :remove(:felt)),
-      (:doily, :etui, :open),
-      (:doily, :fussmark, :remove(:oilcloth)),
-      (:etui, :bobbin, :remove(:paper)),
-      (:etui, :cruet, :open),
-      (:etui, :fussmark, :open),
-      (:fussmark, :ambry, :add(:felt)),
-      (:fussmark, :doily, :swap(:paper, :oilcloth)),
-      (:grommet, :cruet, :swap(:felt, :paper)),
+      (ambry, etui, :add(felt)),
+      (ambry, fussmark, :add(paper)),
+      (bobbin, grommet, :remove(oilcloth)),
+      (cruet, ambry, :remove(felt)),
+      (cruet, etui, :remove(felt)),
+      (doily, etui, :open),
+      (doily, fussmark, :remove(oilcloth)),
+      (etui, bobbin, :remove(paper)),
+      (etui, cruet, :open),
+      (etui, fussmark, :open),
+      (fussmark, ambry, :add(felt)),
+      (fussmark, doily, :swap(paper, oilcloth)),
+      (grommet, cruet, :swap(felt, paper)),
     ],
   )
 }
@@ -154,35 +158,35 @@ fn accordion() -> Puzzle {
 fn thimble() -> Puzzle {
   story = "Grandmother wrapped this one herself. It's the size of a hatbox."
   layers: List<Wrapper> = [
-    :felt,
-    :burlap,
-    :oilcloth,
-    :paper,
-    :oilcloth,
-    :burlap,
-    :felt,
-    :oilcloth,
-    :paper,
-    :oilcloth,
-    :burlap,
-    :felt,
+    felt,
+    burlap,
+    oilcloth,
+    paper,
+    oilcloth,
+    burlap,
+    felt,
+    oilcloth,
+    paper,
+    oilcloth,
+    burlap,
+    felt,
   ]
-  posted("A Thimble for Mother", story, :grommet, layers, [
-    (:ambry, :fussmark, :add(:oilcloth)),
-    (:ambry, :grommet, :remove(:felt)),
-    (:bobbin, :doily, :add(:oilcloth)),
-    (:bobbin, :grommet, :remove(:paper)),
-    (:cruet, :doily, :remove(:oilcloth)),
-    (:cruet, :etui, :remove(:oilcloth)),
-    (:doily, :ambry, :remove(:oilcloth)),
-    (:doily, :cruet, :swap(:burlap, :oilcloth)),
-    (:doily, :fussmark, :add(:burlap)),
-    (:etui, :fussmark, :remove(:oilcloth)),
-    (:fussmark, :bobbin, :remove(:burlap)),
-    (:fussmark, :etui, :remove(:paper)),
-    (:fussmark, :grommet, :open),
-    (:grommet, :bobbin, :open),
-    (:grommet, :cruet, :add(:oilcloth)),
+  posted("A Thimble for Mother", story, grommet, layers, [
+    (ambry, fussmark, :add(oilcloth)),
+    (ambry, grommet, :remove(felt)),
+    (bobbin, doily, :add(oilcloth)),
+    (bobbin, grommet, :remove(paper)),
+    (cruet, doily, :remove(oilcloth)),
+    (cruet, etui, :remove(oilcloth)),
+    (doily, ambry, :remove(oilcloth)),
+    (doily, cruet, :swap(burlap, oilcloth)),
+    (doily, fussmark, :add(burlap)),
+    (etui, fussmark, :remove(oilcloth)),
+    (fussmark, bobbin, :remove(burlap)),
+    (fussmark, etui, :remove(paper)),
+    (fussmark, grommet, :open),
+    (grommet, bobbin, :open),
+    (grommet, cruet, :add(oilcloth)),
   ])
 }
 
@@ -191,28 +195,28 @@ fn snow_globe() -> Puzzle {
   posted(
     "A Snow Globe for the Postmaster General",
     story,
-    :wimple,
+    wimple,
     [],
     [
-      (:ambry, :bobbin, :add(:oilcloth)),
-      (:bobbin, :grommet, :add(:burlap)),
-      (:cruet, :fussmark, :add(:paper)),
-      (:cruet, :tizzy, :add(:burlap)),
-      (:doily, :etui, :swap(:felt, :burlap)),
-      (:doily, :kerfuffle, :open),
-      (:etui, :cruet, :remove(:burlap)),
-      (:etui, :grommet, :add(:paper)),
-      (:etui, :wimple, :add(:paper)),
-      (:fussmark, :tizzy, :remove(:paper)),
-      (:fussmark, :wimple, :remove(:paper)),
-      (:grommet, :cruet, :open),
-      (:grommet, :doily, :open),
-      (:kerfuffle, :cruet, :add(:paper)),
-      (:kerfuffle, :fussmark, :add(:burlap)),
-      (:tizzy, :doily, :remove(:oilcloth)),
-      (:tizzy, :grommet, :add(:felt)),
-      (:wimple, :etui, :swap(:burlap, :paper)),
-      (:wimple, :fussmark, :remove(:burlap)),
+      (ambry, bobbin, :add(oilcloth)),
+      (bobbin, grommet, :add(burlap)),
+      (cruet, fussmark, :add(paper)),
+      (cruet, tizzy, :add(burlap)),
+      (doily, etui, :swap(felt, burlap)),
+      (doily, kerfuffle, :open),
+      (etui, cruet, :remove(burlap)),
+      (etui, grommet, :add(paper)),
+      (etui, wimple, :add(paper)),
+      (fussmark, tizzy, :remove(paper)),
+      (fussmark, wimple, :remove(paper)),
+      (grommet, cruet, :open),
+      (grommet, doily, :open),
+      (kerfuffle, cruet, :add(paper)),
+      (kerfuffle, fussmark, :add(burlap)),
+      (tizzy, doily, :remove(oilcloth)),
+      (tizzy, grommet, :add(felt)),
+      (wimple, etui, :swap(burlap, paper)),
+      (wimple, fussmark, :remove(burlap)),
     ],
   )
 }

@@ -12,7 +12,10 @@ Options is cli.Cli { puzzle as "PUZZLE" }
 
 fn play(take sitting: Game) {
   // The game gets only the command that was just read, and its reply is printed as it is.
-  claim before Game.respond(_, given) { last command.parse(_) returned parsed and parsed == given }
+  claim before Game.respond(_, given) {
+    last command.parse(_, _) returned parsed and parsed == given
+  }
+
   claim after Game.respond(_, _) returned reply {
     any Console.print(printed) returned _ { printed == reply + "\n" }
   }
@@ -20,7 +23,7 @@ fn play(take sitting: Game) {
   Console.print("{game.welcome}\n\n{sitting.introduction()}\n")
   var input = io.stdin()
   while input.read_line() is some(line) {
-    order = command.parse(line.utf8_lossy()) catch e {
+    order = command.parse(line.utf8_lossy(), sitting.legend()) catch e {
       Console.print("{e.message}\n")
       continue
     }

@@ -3,9 +3,10 @@
 // That holds from one build to the next too. Any change to what's drawn here, to the order of the
 // draws, or to the lists of countries and wrappers would turn a shared number into another puzzle.
 import random
-import ./atlas { Atlas, Country, Parcel }
+import ./atlas { Atlas, Country, Parcel, all_countries }
 import ./puzzle { Puzzle }
-import ./wrapping { Rule, Wrapper }
+import ./stock
+import ./wrapping { Rule, Wrapper, all_wrappers }
 
 const map_size = 7
 const shortest_par = 12
@@ -27,8 +28,8 @@ pub fn puzzle(number: Int) -> Puzzle uses nothing {
   var rng = random.new(number)
   title = "{pick(edit rng, gifts)} for {pick(edit rng, recipients)}"
   loop {
-    countries = rng.sample(Country.all, map_size)
-    atlas = Atlas(countries[map_size - 1], borders(edit rng, countries))
+    countries = rng.sample(all_countries, map_size)
+    atlas = Atlas(stock.legend, countries[map_size - 1], borders(edit rng, countries))
     story = "The borders were redrawn overnight, and nobody has posted anything since."
     drawn = Puzzle.of(title, story, atlas, Parcel { at: countries[0] }) else continue
     if shortest_par <= drawn.par <= longest_par { return drawn }
@@ -37,7 +38,7 @@ pub fn puzzle(number: Int) -> Puzzle uses nothing {
 
 // Gives each country two ways out. One of them follows a ring, so that no country is cut off.
 fn borders(edit rng: random.Rng, countries: [Country]) -> List<(Country, Country, Rule)> {
-  wrappers = rng.sample(Wrapper.all, 3)
+  wrappers = rng.sample(all_wrappers, 3)
   var drawn = List<(Country, Country, Rule)>()
   for index, from in countries {
     for distance in [1, rng.between(2, countries.size - 1)] {

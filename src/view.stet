@@ -2,7 +2,7 @@
 part view_proof
 
 import unicode
-import ./atlas { Atlas, Country, Parcel }
+import ./atlas { Atlas, Country, Legend, Parcel, all_countries }
 import ./wrapping { Rule, Wrapper }
 
 const line_width = 78
@@ -16,24 +16,25 @@ pub spec fn ink(text: [u8]) -> [u8] { text.filter(byte => byte != ' ' and byte !
 pub spec fn ink_of_all(texts: [Text]) -> [u8] { texts.flat_map(text => ink(text)) }
 
 // What a drawing of these layers has to say, if it has room to name `shown` of them.
-pub spec fn drawing(wrappers: [Wrapper], shown: Int) -> [u8] {
+pub spec fn drawing(legend: Legend, wrappers: [Wrapper], shown: Int) -> [u8] {
   count = match wrappers.size {
     0 => "bare"
     1 => "1 layer"
     else => decimal_with_commas(wrappers.size) + " layers"
   }
 
-  ink_of_layers(wrappers, shown) + ink("GIFT (" + count + ")")
+  ink_of_layers(legend, wrappers, shown) + ink("GIFT (" + count + ")")
 }
 
 // Names the layers in the order that they'd come off, and counts those that there's no room for.
-spec fn ink_of_layers(wrappers: [Wrapper], room: Int) -> [u8] {
+spec fn ink_of_layers(legend: Legend, wrappers: [Wrapper], room: Int) -> [u8] {
   outermost = wrappers.last() else return []
   if room <= 0 {
     return ink("..." + decimal_with_commas(wrappers.size) + " more... >")
   }
 
-  ink(outermost.name + " >") + ink_of_layers(wrappers[..wrappers.size - 1], room - 1)
+  ink(legend.wrapper(outermost) + " >")
+    + ink_of_layers(legend, wrappers[..wrappers.size - 1], room - 1)
 }
 
 // Joins the words with spaces, in lines that all begin with `indent`.
@@ -64,21 +65,21 @@ pub fn join_lines(lines: [Text]) -> Text {
 
 pub fn paragraph(text: Str) -> Text { fill(text.words().map(word => copy word)) }
 
-pub fn effect(rule: Rule) -> Text {
+pub fn effect(legend: Legend, rule: Rule) -> Text {
   match rule {
     :open => "waves it through"
-    :add(given) => "adds {given.name}"
-    :remove(taken) => "takes off {taken.name}"
-    :swap(taken, given) => "swaps {taken.name} for {given.name}"
+    :add(given) => "adds {legend.wrapper(given)}"
+    :remove(taken) => "takes off {legend.wrapper(taken)}"
+    :swap(taken, given) => "swaps {legend.wrapper(taken)} for {legend.wrapper(given)}"
   }
 }
 
 // Draws up to `shown` layers from the outside in, as in "felt > paper > GIFT (2 layers)".
-pub fn layers(wrappers: [Wrapper], shown: Size = layers_at_a_stop) -> Text {
-  claim ink(result) == drawing(wrappers, shown)
+pub fn layers(legend: Legend, wrappers: [Wrapper], shown: Size = layers_at_a_stop) -> Text {
+  claim ink(result) == drawing(legend, wrappers, shown)
 
-  var words = wrappers.last_items(shown).reversed().map(wrapper => "{wrapper.name} >")
-  proof names_come_first(wrappers, shown, words)
+  var words = wrappers.last_items(shown).reversed().map(wrapper => "{legend.wrapper(wrapper)} >")
+  proof names_come_first(legend, wrappers, shown, words)
   if wrappers.size > shown {
     words.push("...{(wrappers.size - shown).with_commas()} more... >")
   }
@@ -92,29 +93,29 @@ pub fn layers(wrappers: [Wrapper], shown: Size = layers_at_a_stop) -> Text {
 pub fn exits(atlas: Atlas, parcel: Parcel) -> Text {
   var rows = List<List<Text>>()
   for (to, rule) in atlas.exits(parcel.at) {
-    var row: List<Text> = ["  {to.title}", effect(rule)]
+    var row: List<Text> = ["  {atlas.name(to)}", effect(atlas.legend, rule)]
     if not rule.admits(parcel.layers) { row.push("(would refuse it)") }
     rows.push(row)
   }
 
   if rows.is_empty() {
-    return "No border leads out of {parcel.at.title}. Try \"undo\"."
+    return "No border leads out of {atlas.name(parcel.at)}. Try \"undo\"."
   }
 
-  "From {parcel.at.title}, bound for {atlas.address.title}:\n{columns(rows)}"
+  "From {atlas.name(parcel.at)}, bound for {atlas.name(atlas.address)}:\n{columns(rows)}"
 }
 
 pub fn map(atlas: Atlas, at: Country) -> Text {
   var rows = List<List<Text>>()
-  for from in Country.all {
+  for from in all_countries {
     for index, (to, rule) in atlas.exits(from) {
       marker = if from == at { "*" } else { " " }
-      label = if index == 0 { "{marker} {from.title}" } else { "" }
-      rows.push([label, "-> {to.title}", effect(rule)])
+      label = if index == 0 { "{marker} {atlas.name(from)}" } else { "" }
+      rows.push([label, "-> {atlas.name(to)}", effect(atlas.legend, rule)])
     }
   }
 
-  "Borders go one way. The parcel is in {at.title}, and its address is {atlas.address.title}.\n{columns(rows)}"
+  "Borders go one way. The parcel is in {atlas.name(at)}, and its address is {atlas.name(atlas.address)}.\n{columns(rows)}"
 }
 
 pub fn columns(rows: [List<Text>]) -> Text { unicode.format_table(rows, []).trim_end() }

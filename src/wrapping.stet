@@ -1,9 +1,12 @@
 // Wrappers, and what one border does to them. Layers are always listed from the gift outward, so
 // the last one is the outermost.
 
-pub type Wrapper = oilcloth | burlap | paper | felt
-
 pub const wrapper_count = 4
+
+// A wrapper is known by its place in a puzzle's legend, which has its name.
+pub type Wrapper = distinct u8 where it < wrapper_count
+
+pub const all_wrappers: [Wrapper; wrapper_count] = [0, 1, 2, 3]
 
 pub type Rule = open | add(Wrapper) | remove(Wrapper) | swap(taken: Wrapper, given: Wrapper)
 
