@@ -84,16 +84,22 @@ fn route(words: [Str], legend: Legend) -> List<Country> {
   words.map(word => country(word, legend))
 }
 
-// Any start of a name will do, since no two countries have the same initial.
+// A command word wins, then a whole name, and then a start that only one name has.
 fn country(word: Str, legend: Legend) -> Country {
   if keyword(word) is not none {
     fail Misread { message: "\"{word}\" is a command. Start a new line for it." }
   }
 
-  all_countries[..legend.countries.size].first_where(
+  matches = all_countries[..legend.countries.size].filter(
     country => legend.country(country).first_bytes(word.size).bytes.equals_no_case_ascii(word)
   )
-    else fail Misread {
-      message: "No country or command is called \"{printf.replace_control_chars(word)}\". Try \"help\".",
-    }
+  first = matches.first() else fail Misread {
+    message: "No country or command is called \"{printf.replace_control_chars(word)}\". Try \"help\".",
+  }
+
+  // In the alphabet, a whole name comes before the longer ones that start with it.
+  if matches.size == 1 or legend.country(first).size == word.size { return first }
+
+  names = matches.map(country => legend.country(country)).join(" or ")
+  fail Misread { message: "\"{word}\" could be {names}. Type more of it." }
 }

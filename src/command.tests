@@ -124,3 +124,36 @@ test "the reason for refusing a line is true of that line" (seed: u32) {
     expect is_true_of(reason, words)
   }
 }
+
+const harbors = Legend {
+  countries: ["deWitt", "Helper", "Market", "Port", "PORTLY", "Portugal"],
+  wrappers: [],
+}
+
+// The name of the country that a word means there, or else what the player is told.
+fn meaning(word: Str) -> Text {
+  order = parse("go {word}", harbors) catch e { return e.message }
+  :go([country]) = order else panic("one word names one country")
+  harbors.country(country)
+}
+
+test "a whole name wins, and then a start that only one name has" {
+  expect meaning(each("port", "PORT")) == "Port"
+  expect meaning(each("portl", "Portly")) == "PORTLY"
+  expect meaning(each("d", "DEW")) == "deWitt"
+}
+
+test "a command word wins over the start of a name" {
+  expect parse("m", harbors) == :map and parse("help", harbors) == :help
+  expect meaning("m") == "\"m\" is a command. Start a new line for it."
+  expect meaning("ma") == "Market" and meaning("helpe") == "Helper"
+}
+
+test "a shared start refuses the whole line, and lists every match" {
+  expect meaning("d Por d") == "\"por\" could be Port or PORTLY or Portugal. Type more of it."
+}
+
+test "only the puzzle's own countries can be named" {
+  word = each("ambry", "ports", "dé")
+  expect meaning(word) == "No country or command is called \"{word}\". Try \"help\"."
+}
