@@ -16,6 +16,7 @@ pub type Command =
   | play(number: Int)
   | next
   | surprise(number: Int?)
+  | export
   | help
   | quit
 
@@ -56,6 +57,7 @@ table keyword(word: Str) -> Keyword? {
   "map" or "m"            => :alone(:map)
   "list"                  => :alone(:list)
   "next" or "n"           => :alone(:next)
+  "export"                => :alone(:export)
   "help" or "?"           => :alone(:help)
   "quit" or "exit" or "q" => :alone(:quit)
   "undo" or "u"           => :undo

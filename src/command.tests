@@ -34,6 +34,7 @@ test "each command answers to the words that help gives for it" {
   expect typed(each("map", "m")) == :map
   expect typed("list") == :list
   expect typed(each("next", "n")) == :next
+  expect typed("export") == :export
   expect typed("help") == :help
   expect typed(each("quit", "q")) == :quit
 }
@@ -76,7 +77,7 @@ test "a whole number that's too large is called too large" {
 
 const command_words: List<Text> = [
   "hint", "h", "undo", "u", "restart", "look", "layers", "l", "map", "m", "list", "play", "next",
-  "n", "surprise", "go", "help", "?", "quit", "exit", "q",
+  "n", "surprise", "go", "export", "help", "?", "quit", "exit", "q",
 ]
 
 // Draws a command, the start of a country's name, a number of up to 24 digits, or nonsense.

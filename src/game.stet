@@ -3,6 +3,7 @@ import ./atlas { Atlas, Country, Legend, Parcel, can_deliver, can_deliver_via }
 import ./command { Command, Positive }
 import ./mailbag
 import ./puzzle { Puzzle }
+import ./puzzle_file
 import ./surprise
 import ./trip { Crossing, Refusal, Trip, layers_after }
 import ./view { drawing, ink, ink_of_all }
@@ -29,6 +30,7 @@ const help = """
     play N        start puzzle N
     next, n       start the next puzzle
     surprise [N]  start a made-up puzzle; the same N gives the same one
+    export        print this puzzle as a puzzle file
     quit, q       leave the post office
   """
 
@@ -139,7 +141,9 @@ pub fn Game.introduction(self) -> Text {
 
 pub fn Game.respond(edit self, command: Command) -> Text {
   // Asking is free.
-  claim if command is :hint | :look | :layers | :map | :list | :help | :quit { self == old self }
+  claim if command is :hint | :look | :layers | :map | :list | :export | :help | :quit {
+    self == old self
+  }
 
   claim if command is :hint { is_true_hint(result, @trip) }
 
@@ -210,6 +214,7 @@ pub fn Game.respond(edit self, command: Command) -> Text {
       @surprise(none)
     }
     :surprise(number) => @surprise(number)
+    :export => puzzle_file.encode(@puzzle)
     :help => help
     :quit => "The post office is closed. Goodbye!"
   }

@@ -135,7 +135,9 @@ test "questions and refused commands leave a trip as it was" {
   var game = started(2)
   _ = game.say("c a c")
   before = game
-  _ = game.say(each("hint", "look", "layers", "map", "list", "help", "undo 4", "play 9", "d a"))
+  _ = game.say(
+    each("hint", "look", "layers", "map", "list", "export", "help", "undo 4", "play 9", "d a")
+  )
   expect game == before
 }
 
@@ -155,6 +157,26 @@ test "the map marks where the parcel is now" {
               -> Doily   waves it through
     * Cruet   -> Doily   takes off oilcloth
       Doily   -> Bobbin  waves it through
+    """
+}
+
+test "export prints the puzzle as it began" {
+  var game = started(4)
+  _ = game.say("b c")
+  expect game.say("export") == """
+    title: A Cuckoo Clock for Cousin Bram
+    story: The north hands out paper and the south collects it. Nobody lets you back north.
+    from: Ambry
+    to: Doily
+    layers: paper paper
+    Ambry -> Bobbin adds paper
+    Ambry -> Doily waves it through
+    Bobbin -> Cruet adds paper
+    Cruet -> Ambry adds paper
+    Doily -> Etui takes off paper
+    Etui -> Fussmark takes off paper
+    Fussmark -> Grommet takes off paper
+    Grommet -> Doily takes off paper
     """
 }
 
