@@ -67,6 +67,8 @@ table keyword(word: Str) -> Keyword? {
   else                    => none
 }
 
+pub fn is_keyword(word: Str) -> Bool { keyword(word.lower_ascii()) is not none }
+
 fn number(words: [Str], example: Str) -> Positive {
   wrong = Misread { message: "That takes one whole number from 1 up, as in \"{example}\"." }
   [word] = words else fail wrong

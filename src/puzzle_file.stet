@@ -1,7 +1,40 @@
 // The text of a puzzle file. README.md describes it.
 import ./atlas { all_countries }
+import ./draft { Draft, Fault, Field }
 import ./puzzle { Puzzle }
 import ./view
+
+// Some Windows editors begin a file with this.
+const byte_order_mark = "\u{feff}"
+
+const blanks = ascii_set(" \t")
+
+pub fn decode(contents: [u8]) -> Puzzle fails Fault {
+  var draft = Draft()
+  for index, line in (contents.strip_prefix(byte_order_mark) else contents).split('\n').list() {
+    read_line(edit draft, line.strip_suffix("\r") else line) catch fault {
+      fail Fault { reason: "line {index + 1}: {fault.reason}" }
+    }
+  }
+
+  draft.finish()
+}
+
+fn read_line(edit draft: Draft, bytes: [u8]) {
+  if bytes.trim().first() is none | some('#') { return }
+
+  line = bytes.utf8() else fail Fault { reason: "it isn't UTF-8" }
+  if line.cut(':') is (key, some(value))
+      and Field.from_name(key.trim().lower_ascii()) is some(field) {
+    return draft.set(field, value.trim_chars(blanks))
+  }
+
+  words = line.words().list()
+  [from, "->", to, ..] = words
+    else fail Fault { reason: `expected a line like "from: Ford" or "Ford -> Mill adds tin"` }
+
+  draft.add_border(from, to, words[3..])
+}
 
 // The puzzle as it begins, with no newline at the end.
 pub fn encode(puzzle: Puzzle) -> Text {

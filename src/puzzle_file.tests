@@ -29,3 +29,107 @@ test "an empty story and no layers are left out" {
   puzzle = Puzzle.of("A Hat", "", atlas, Parcel { at: ambry }) else panic("it can be delivered")
   expect encode(puzzle) == "title: A Hat\nfrom: Ambry\nto: Bobbin\nAmbry -> Bobbin waves it through"
 }
+
+const pie = """
+  title: A Pie for the Miller
+  story: The ford is deep.
+  from: Market
+  to: Mill
+  layers: tin straw
+  Ford -> Ford adds straw
+  Ford -> Mill takes off straw
+  Market -> Marsh swaps tin for wax
+  Marsh -> Ford takes off wax
+  Mill -> Market waves it through
+  """
+
+// The file as it would be exported, or else why it's refused.
+fn tidied(contents: [u8]) -> Text {
+  encode(decode(contents)) catch fault { fault.reason }
+}
+
+test "a file is read with its lines in any order" {
+  expect decode(pie).par == 3 and tidied(pie) == pie
+  expect tidied(pie.lines().reversed().join("\n")) == pie
+}
+
+test "case, comments, spaces and line ends don't matter, and a name keeps its first spelling" {
+  file = "\u{feff}# Two ways.\r\n\r\n  Port   ->  Zinc  ADDS  Foil\r\nport\t-> deWitt adds FOIL\r\n"
+    + "TO : Portly\r\n  # from: Zinc\nDEWITT -> portly Takes Off foil\r\nlayers:\nstory: \n"
+    + "Title:  Socks ->   Gran: #2 \r\nFrom:PORT\r"
+  expect tidied(file) == """
+    title: Socks -> Gran: #2
+    from: Port
+    to: Portly
+    deWitt -> Portly takes off Foil
+    Port -> deWitt adds Foil
+    Port -> Zinc adds Foil
+    """
+}
+
+test "a name may be one of the file's own words, or have 20 letters" {
+  file = """
+    title: Crème brûlée
+    from: To
+    to: Abcdefghijklmnopqrst
+    layers: for
+    Title -> Abcdefghijklmnopqrst takes off help
+    To -> Title swaps for for help
+    """
+  expect tidied(file) == file
+}
+
+test "the first faulty line is named, counting every line" {
+  (line, reason) = each(
+    ("Title:", "title is given twice"),
+    ("story: Again", "story is given twice"),
+    ("from: Market", "from is given twice"),
+    ("to: Help", "to is given twice"),
+    ("layers:", "layers is given twice"),
+    ("ford -> MILL waves it through", "Ford -> Mill is given twice"),
+    ("Mill -> Help adds tin", "Help is a command"),
+    ("m -> Mill adds tin", "m is a command"),
+    ("Mill -> Ford swaps moss for sap", "more than 4 wrappers"),
+    ("Mill -> F0rd adds tin", `"F0rd" isn't a name of 1 to 20 letters, A to Z`),
+    ("Mill -> Ford adds crêpe", `"crêpe" isn't a name of 1 to 20 letters, A to Z`),
+    ("Mill -> Ford adds \u{1b}c", "\"\u{fffd}c\" isn't a name of 1 to 20 letters, A to Z"),
+  )
+  expect tidied("# A second try\n\n{pie}\n{line}\nto: Ford") == "line 13: {reason}"
+}
+
+test "a malformed line says what's wrong" {
+  (reason, lines) = each(
+    ("the title is empty", "title:|title:  \t"),
+    ("the title has a control character", "title: a\tb|title: a\u{7f}|title: a\r\r"),
+    ("the story has a control character", "story: \u{1b}[2J|story: \u{9b}|story: a\u{202e}b"),
+    ("isn't a name", "from:|to: New York|layers: tin, wax|from: Abcdefghijklmnopqrstu"),
+    ("expected a line like", "title A Pie|size: 3|A->B adds tin|A ->|A B adds tin"),
+    ("expected \"adds tin\"", "A -> B|A -> B adds|A -> B adds tin # why|A -> B swaps tin to wax"),
+  )
+  for line in lines.split('|') {
+    expect tidied(line).starts_with("line 1: ") and tidied(line).contains(reason)
+  }
+}
+
+test "only a comment may be in another encoding" {
+  latin: List<u8> = [0xe9]
+  expect tidied(concat(["# caf", latin, "\n", pie])) == pie
+  expect tidied(concat(["title: caf", latin])) == "line 1: it isn't UTF-8"
+}
+
+test "ten countries and four wrappers are the most" {
+  full = "{pie}\nA -> B adds moss\nC -> D adds MOSS\nE -> F adds tin\n"
+  expect decode(full).par == 3
+  expect tidied("{full}F -> G waves it through") == "line 14: more than 10 countries"
+  expect tidied("{full}F -> Go waves it through") == "line 14: Go is a command"
+  expect tidied("layers: a b c d A e") == "line 1: more than 4 wrappers"
+}
+
+test "a file with no faulty line may still be no puzzle" {
+  expect tidied("") == "title is missing"
+  expect tidied("title: Lost") == "from is missing"
+  expect tidied("title: Lost\nfrom: Ash") == "to is missing"
+  expect tidied("title: Done\nfrom: Ash\nto: ash") == "the gift is already delivered"
+  expect tidied("title: Far\nfrom: Ash\nto: Elm") == "no bare delivery exists"
+  expect tidied("title: Stuck\nfrom: Ash\nto: Ash\nlayers: tin") == "no bare delivery exists"
+}
