@@ -1,5 +1,6 @@
 // Reads one line from the player.
 import printf
+import system
 import ./atlas { Country, Legend, all_countries }
 
 pub type Positive = Int where it >= 1
@@ -16,6 +17,7 @@ pub type Command =
   | play(number: Int)
   | next
   | surprise(number: Int?)
+  | load(file: Text)
   | export
   | help
   | quit
@@ -24,8 +26,8 @@ pub type Misread { pub readonly message: Text }
 
 const separators = ascii_set(" \t\r,")
 
-pub fn parse(line: Str, legend: Legend) -> Command {
-  lower = line.lower_ascii()
+pub fn parse(line: [u8], legend: Legend) -> Command {
+  lower = line.utf8_lossy().lower_ascii()
   words = lower.split_in(separators).filter(word => not word.is_empty())
   first = words.first() else return :look
   rest = words[1..]
@@ -43,11 +45,19 @@ pub fn parse(line: Str, legend: Legend) -> Command {
     :surprise =>
       :surprise(if rest.is_empty() { none } else { number(rest, example: "surprise 42") })
     :go => :go(route(rest, legend))
+    :load => :load(file_after(first, line)
+      else fail Misread { message: "Load what? Name a file, as in \"load pie.txt\"." })
   }
 }
 
+// The rest of the line, byte for byte, so that it names the right file even if it isn't UTF-8.
+fn file_after(first: Str, line: [u8]) -> Text? {
+  rest = line[line.skip(0, separators) + first.size..].trim()
+  if rest.is_empty() { none } else { system.decode_file_name(rest) }
+}
+
 // A word that begins a command. It's either the whole command, or other words may follow it.
-type Keyword = alone(Command) | undo | play | surprise | go
+type Keyword = alone(Command) | undo | play | surprise | go | load
 
 table keyword(word: Str) -> Keyword? {
   "hint" or "h"           => :alone(:hint)
@@ -64,6 +74,7 @@ table keyword(word: Str) -> Keyword? {
   "play"                  => :play
   "surprise"              => :surprise
   "go"                    => :go
+  "load"                  => :load
   else                    => none
 }
 

@@ -39,6 +39,14 @@ test "each command answers to the words that help gives for it" {
   expect typed(each("quit", "q")) == :quit
 }
 
+test "a file's name is the rest of the line, trimmed, with its case kept" {
+  expect typed("  LOAD  My Socks,  v2.txt \r") == :load("My Socks,  v2.txt")
+  expect typed("load hint") == :load("hint")
+
+  latin: List<u8> = [0xe9]
+  expect parse(concat(["load ", latin]), stock.legend) == :load(system.decode_file_name(latin))
+}
+
 test "lines that make no sense are refused whole" {
   line = each(
     "b atlantis",
@@ -49,6 +57,7 @@ test "lines that make no sense are refused whole" {
     "undo -1",
     "undo 1 2",
     "play",
+    "load \t",
     "play 99999999999999999999",
   )
   expect typed(line) fails Misread { .. }
@@ -77,7 +86,7 @@ test "a whole number that's too large is called too large" {
 
 const command_words: List<Text> = [
   "hint", "h", "undo", "u", "restart", "look", "layers", "l", "map", "m", "list", "play", "next",
-  "n", "surprise", "go", "export", "help", "?", "quit", "exit", "q",
+  "n", "surprise", "go", "load", "export", "help", "?", "quit", "exit", "q",
 ]
 
 // Draws a command, the start of a country's name, a number of up to 24 digits, or nonsense.
@@ -112,6 +121,8 @@ fn is_true_of(complaint: Str, words: [Text]) -> Bool {
     not has_one_number
   } else if complaint == "That number is too large." {
     has_one_number and words[1].to_int() is none
+  } else if complaint.starts_with("Load what?") {
+    words is ["load"]
   } else {
     complaint.starts_with("Go where?") and words is ["go"]
   }

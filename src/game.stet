@@ -1,4 +1,5 @@
 // A sitting at the post office: takes the player's commands, and returns what to print.
+import printf
 import ./atlas { Atlas, Country, Legend, Parcel, can_deliver, can_deliver_via }
 import ./command { Command, Positive }
 import ./mailbag
@@ -30,12 +31,31 @@ const help = """
     play N        start puzzle N
     next, n       start the next puzzle
     surprise [N]  start a made-up puzzle; the same N gives the same one
+    load FILE     start the puzzle in that file
     export        print this puzzle as a puzzle file
     quit, q       leave the post office
+
+  A puzzle file has lines like these, in any order:
+
+    title: A Pie for the Miller
+    story: The ford is deep.
+    from: Market
+    to: Mill
+    layers: tin straw
+    Ford -> Ford adds straw
+    Ford -> Mill takes off straw
+    Market -> Marsh swaps tin for wax
+    Marsh -> Ford takes off wax
+    Mill -> Market waves it through
+
+  The story and the layers (outermost first) are optional, and a line that
+  begins with # is ignored. There may be 10 countries and 4 wrappers, whose
+  names have 1 to 20 letters. To go to a country, type its whole name, or a
+  start of it that isn't a command and that no other name has.
   """
 
 // Where a puzzle came from, which decides its heading and what comes next.
-type Source = numbered(Positive) | surprise(Int)
+type Source = numbered(Positive) | surprise(Int) | loaded
 
 pub type Game { source: Source, puzzle: Puzzle, trip: Trip }
   // The hints are for the atlas that the parcel is on.
@@ -120,6 +140,16 @@ pub fn Game.numbered(number: Int) -> Game? {
   }
 }
 
+pub data LoadRefused { message: Text }
+
+pub fn Game.loaded(file: Str) -> Game fails LoadRefused {
+  puzzle = puzzle_file.load(file) catch fault {
+    fail LoadRefused { message: "Can't load {printf.replace_control_chars(file)}: {fault.reason}." }
+  }
+
+  Game(:loaded, puzzle)
+}
+
 pub fn Game.legend(self) -> read Legend { @trip.atlas.legend }
 
 pub fn Game.introduction(self) -> Text {
@@ -128,12 +158,13 @@ pub fn Game.introduction(self) -> Text {
   heading = match @source {
     :numbered(number) => "Puzzle {number}"
     :surprise(number) => "Surprise {number}"
+    :loaded => "Loaded"
   }
 
+  story = if @puzzle.story.is_empty() { "" } else { "{view.paragraph(@puzzle.story)}\n" }
   [
     "== {heading}: {@puzzle.title} ==",
-    view.paragraph(@puzzle.story),
-    "It can be done in {crossings(@puzzle.par)}.\n",
+    "{story}It can be done in {crossings(@puzzle.par)}.\n",
     view.map(@trip.atlas, @trip.parcel.at),
     "\n{@look()}",
   ].join("\n")
@@ -214,6 +245,7 @@ pub fn Game.respond(edit self, command: Command) -> Text {
       @surprise(none)
     }
     :surprise(number) => @surprise(number)
+    :load(file) => @load(file)
     :export => puzzle_file.encode(@puzzle)
     :help => help
     :quit => "The post office is closed. Goodbye!"
@@ -240,6 +272,11 @@ fn Game.play(edit self, number: Int) -> Text {
 fn Game.surprise(edit self, chosen: Int?) -> Text {
   number = chosen else (1 + Random.below(99_999))  // A short number is easy to pass on.
   self = Game(:surprise(number), surprise.puzzle(number))
+  @introduction()
+}
+
+fn Game.load(edit self, file: Str) -> Text {
+  self = Game.loaded(file) catch refused { return refused.message }
   @introduction()
 }
 

@@ -1,4 +1,6 @@
-// The text of a puzzle file. README.md describes it.
+// Reads and writes puzzle files. README.md describes them.
+import io
+import system
 import ./atlas { all_countries }
 import ./draft { Draft, Fault, Field }
 import ./puzzle { Puzzle }
@@ -9,7 +11,15 @@ const byte_order_mark = "\u{feff}"
 
 const blanks = ascii_set(" \t")
 
-pub fn decode(contents: [u8]) -> Puzzle fails Fault {
+pub fn load(file: Str) -> Puzzle fails Fault {
+  contents = io.read(path(file)) catch _ { fail Fault { reason: "it can't be read" } }
+  decode(contents)
+}
+
+// The player types the name, and may mean any file of theirs.
+fn path(file: Str) -> Path { system.any_path(file) }
+
+fn decode(contents: [u8]) -> Puzzle fails Fault {
   var draft = Draft()
   for index, line in (contents.strip_prefix(byte_order_mark) else contents).split('\n').list() {
     read_line(edit draft, line.strip_suffix("\r") else line) catch fault {
