@@ -51,7 +51,8 @@ const help = """
   The story and the layers (outermost first) are optional, and a line that
   begins with # is ignored. There may be 10 countries and 4 wrappers, whose
   names have 1 to 20 letters. To go to a country, type its whole name, or a
-  start of it that isn't a command and that no other name has.
+  start of it that isn't a command and that no other name has. To start
+  the program at a puzzle file, run it with --load FILE.
   """
 
 // Where a puzzle came from, which decides its heading and what comes next.

@@ -6,7 +6,10 @@ import ./game { Game }
 import ./mailbag
 
 // A route puzzle: deliver a gift with no wrappers left. Type "help" once it has started.
-data Options { puzzle: Int = 1 }
+data Options {
+  puzzle: Int?,     // start at this puzzle, and not the first
+  load: cli.File?,  // start at the puzzle in this file
+} where puzzle is none or load is none, "--load can't accompany a puzzle number"
 
 Options is cli.Cli { puzzle as "PUZZLE" }
 
@@ -35,9 +38,16 @@ fn play(take sitting: Game) {
 
 fn main() -> u8 {
   options = cli.read<Options>("wrapped") catch e { return cli.report(e) }
-  first = Game.numbered(options.puzzle) else return cli.report(
-    cli.invalid("wrapped", "the puzzles go from 1 to {mailbag.puzzles.size}")
-  )
+  first = if options.load is some(file) {
+    Game.loaded(file.text()) catch refused {
+      io.print_error(refused.message)
+      return 2
+    }
+  } else {
+    Game.numbered(options.puzzle else 1) else return cli.report(
+      cli.invalid("wrapped", "the puzzles go from 1 to {mailbag.puzzles.size}")
+    )
+  }
 
   play(first) catch e { return io.report(1, "wrapped: {e}") }
   0

@@ -1,5 +1,5 @@
 // These tests run the real main on a simulated machine.
-import server/scenarios { run_command }
+import server/scenarios { CommandResult, run_command, write_file }
 
 fn with_tool(scene: fn()) { scenarios.run(main, autostart: false, scene) }
 
@@ -23,6 +23,32 @@ test "the command line may choose the first puzzle" with scenarios {
       run = run_command(arguments)
       expect run.exit_code == 2 and run.stdout == ""
     }
+  })
+}
+
+const stroll = "title: A Stroll\nfrom: Ash\nto: Elm\nAsh -> Elm waves it through\n"
+
+test "the command line may name a puzzle file, but not with a number" with scenarios {
+  with_tool(() => {
+    write_file("Stroll.txt", stroll)
+    run = run_command("--load Stroll.txt", input: "e\n")
+    expect run.exit_code == 0 and run.stderr == ""
+    expect run.stdout.starts_with("{game.welcome}\n\n== Loaded: A Stroll ==\n")
+    expect run.stdout.contains("Delivered, bare, in 1 crossing!")
+    for arguments in ["1 --load Stroll.txt", "--load Stroll.txt 2", "--load"] {
+      refused = run_command(arguments)
+      expect refused.exit_code == 2 and refused.stdout == ""
+    }
+  })
+}
+
+test "a refused --load says why on standard error, and plays nothing" with scenarios {
+  with_tool(() => {
+    expect run_command("--load a.txt", input: "hint\n")
+      == CommandResult { exit_code: 2, stderr: "Can't load a.txt: it can't be read.\n" }
+    write_file("a.txt", "{stroll}layers: tin")
+    expect run_command("--load a.txt", input: "hint\n")
+      == CommandResult { exit_code: 2, stderr: "Can't load a.txt: no bare delivery exists.\n" }
   })
 }
 
