@@ -18,7 +18,7 @@ pub type Command =
   | next
   | surprise(number: Int?)
   | load(file: Text)
-  | export
+  | export(file: Text?)
   | help
   | quit
 
@@ -45,8 +45,12 @@ pub fn parse(line: [u8], legend: Legend) -> Command {
     :surprise =>
       :surprise(if rest.is_empty() { none } else { number(rest, example: "surprise 42") })
     :go => :go(route(rest, legend))
-    :load => :load(file_after(first, line)
-      else fail Misread { message: "Load what? Name a file, as in \"load pie.txt\"." })
+    :load => {
+      file = file_after(first, line)
+        else fail Misread { message: "Load what? Name a file, as in \"load pie.txt\"." }
+      :load(file)
+    }
+    :export => :export(file_after(first, line))
   }
 }
 
@@ -57,7 +61,7 @@ fn file_after(first: Str, line: [u8]) -> Text? {
 }
 
 // A word that begins a command. It's either the whole command, or other words may follow it.
-type Keyword = alone(Command) | undo | play | surprise | go | load
+type Keyword = alone(Command) | undo | play | surprise | go | load | export
 
 table keyword(word: Str) -> Keyword? {
   "hint" or "h"           => :alone(:hint)
@@ -67,7 +71,7 @@ table keyword(word: Str) -> Keyword? {
   "map" or "m"            => :alone(:map)
   "list"                  => :alone(:list)
   "next" or "n"           => :alone(:next)
-  "export"                => :alone(:export)
+  "export"                => :export
   "help" or "?"           => :alone(:help)
   "quit" or "exit" or "q" => :alone(:quit)
   "undo" or "u"           => :undo

@@ -34,13 +34,14 @@ test "each command answers to the words that help gives for it" {
   expect typed(each("map", "m")) == :map
   expect typed("list") == :list
   expect typed(each("next", "n")) == :next
-  expect typed("export") == :export
+  expect typed("export") == :export(none)
   expect typed("help") == :help
   expect typed(each("quit", "q")) == :quit
 }
 
 test "a file's name is the rest of the line, trimmed, with its case kept" {
   expect typed("  LOAD  My Socks,  v2.txt \r") == :load("My Socks,  v2.txt")
+  expect typed("Export ../A b.txt ") == :export("../A b.txt")
   expect typed("load hint") == :load("hint")
 
   latin: List<u8> = [0xe9]

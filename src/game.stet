@@ -33,6 +33,7 @@ const help = """
     surprise [N]  start a made-up puzzle; the same N gives the same one
     load FILE     start the puzzle in that file
     export        print this puzzle as a puzzle file
+    export FILE   write it to a new file, to pass on
     quit, q       leave the post office
 
   A puzzle file has lines like these, in any order:
@@ -173,7 +174,7 @@ pub fn Game.introduction(self) -> Text {
 
 pub fn Game.respond(edit self, command: Command) -> Text {
   // Asking is free.
-  claim if command is :hint | :look | :layers | :map | :list | :export | :help | :quit {
+  claim if command is :hint | :look | :layers | :map | :list | :export(_) | :help | :quit {
     self == old self
   }
 
@@ -247,7 +248,8 @@ pub fn Game.respond(edit self, command: Command) -> Text {
     }
     :surprise(number) => @surprise(number)
     :load(file) => @load(file)
-    :export => puzzle_file.encode(@puzzle)
+    :export(none) => puzzle_file.encode(@puzzle)
+    :export(some(file)) => @export(file)
     :help => help
     :quit => "The post office is closed. Goodbye!"
   }
@@ -279,6 +281,16 @@ fn Game.surprise(edit self, chosen: Int?) -> Text {
 fn Game.load(edit self, file: Str) -> Text {
   self = Game.loaded(file) catch refused { return refused.message }
   @introduction()
+}
+
+fn Game.export(self, file: Str) -> Text {
+  shown = printf.replace_control_chars(file)
+  puzzle_file.save_new(file, @puzzle) catch e {
+    why = if e.reason is :exists { "already exists" } else { "can't be written" }
+    return "Can't export: {shown} {why}."
+  }
+
+  "Wrote {shown}."
 }
 
 fn Game.look(self) -> Text {

@@ -262,6 +262,20 @@ test "loading an export gives the same map, parcel and hints" {
   }
 }
 
+test "export writes just those lines to a new file, and never changes an old one" {
+  var game = started(4)
+  lines = game.say("export")
+  _ = game.say("b c")
+  before = game
+  expect game.say("export My Clock") == "Wrote My Clock."
+  expect started(1).export("My Clock") == "Can't export: My Clock already exists."
+  expect game.say("export no/clock") == "Can't export: no/clock can't be written."
+  Fs.free_bytes = 0
+  expect game.say("export clock") == "Can't export: clock can't be written."
+  expect Fs.files.keys() == ["My Clock"] and Fs.files["My Clock"] == "{lines}\n".bytes
+  expect game == before
+}
+
 // Picks a few crossings, mostly along borders. Some will be refused.
 fn any_route(edit rng: random.Rng, game: Game) -> List<Text> {
   var at = game.trip.parcel.at, route = List<Text>()

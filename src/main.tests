@@ -1,5 +1,5 @@
 // These tests run the real main on a simulated machine.
-import server/scenarios { CommandResult, run_command, write_file }
+import server/scenarios { CommandResult, check_concurrent, run_command, write_file }
 
 fn with_tool(scene: fn()) { scenarios.run(main, autostart: false, scene) }
 
@@ -49,6 +49,13 @@ test "a refused --load says why on standard error, and plays nothing" with scena
     write_file("a.txt", "{stroll}layers: tin")
     expect run_command("--load a.txt", input: "hint\n")
       == CommandResult { exit_code: 2, stderr: "Can't load a.txt: no bare delivery exists.\n" }
+  })
+}
+
+test "of two games that export to one name at once, just one writes it" with scenarios {
+  with_tool(() => {
+    export = "export a.txt\n"
+    check_concurrent("1", "2", first_input: export, second_input: export)
   })
 }
 

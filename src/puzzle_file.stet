@@ -16,6 +16,10 @@ pub fn load(file: Str) -> Puzzle fails Fault {
   decode(contents)
 }
 
+pub fn save_new(file: Str, puzzle: Puzzle) fails io.Error {
+  io.save_new(path(file), "{encode(puzzle)}\n")
+}
+
 // The player types the name, and may mean any file of theirs.
 fn path(file: Str) -> Path { system.any_path(file) }
 
