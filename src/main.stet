@@ -11,7 +11,7 @@ data Options {
   load: cli.File?,  // start at the puzzle in this file
 } where puzzle is none or load is none, "--load can't accompany a puzzle number"
 
-Options is cli.Cli { puzzle as "PUZZLE" }
+Options is cli.Cli { puzzle as "PUZZLE", load as "--load FILE" }
 
 fn play(take sitting: Game) {
   // The game gets only the command that was just read, and its reply is printed as it is.

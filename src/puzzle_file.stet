@@ -12,8 +12,17 @@ const byte_order_mark = "\u{feff}"
 const blanks = ascii_set(" \t")
 
 pub fn load(file: Str) -> Puzzle fails Fault {
-  contents = io.read(path(file)) catch _ { fail Fault { reason: "it can't be read" } }
+  contents = read_file(path(file)) catch _ { fail Fault { reason: "it can't be read" } }
   decode(contents)
+}
+
+// A device such as /dev/zero may never end, and would fill the memory and lose the game.
+fn read_file(source: Path) -> List<u8> fails io.Error {
+  if io.stat(source)?.kind is some(:char_device | :block_device) {
+    fail io.error(source, :not_file)
+  }
+
+  io.read(source)
 }
 
 pub fn save_new(file: Str, puzzle: Puzzle) fails io.Error {
