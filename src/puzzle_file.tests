@@ -1,4 +1,6 @@
+import random
 import ./atlas { Atlas, Parcel }
+import ./author { Plan }
 import ./stock { ambry, bobbin, cruet, felt, paper }
 
 const round_trip = Atlas(stock.legend, ambry, [
@@ -132,4 +134,26 @@ test "a file with no faulty line may still be no puzzle" {
   expect tidied("title: Done\nfrom: Ash\nto: ash") == "the gift is already delivered"
   expect tidied("title: Far\nfrom: Ash\nto: Elm") == "no bare delivery exists"
   expect tidied("title: Stuck\nfrom: Ash\nto: Ash\nlayers: tin") == "no bare delivery exists"
+}
+
+test "a carelessly typed file gives just the puzzle that its author meant" (seed: u32) {
+  var rng = random.new(seed)
+  for _ in 0..10 {
+    plan = Plan(edit rng)
+    shortest = plan.shortest(limit: 7)
+    puzzle = decode(plan.careless_text(edit rng)) catch fault {
+      expect (fault.reason, shortest) is ("the gift is already delivered", some(0))
+        | ("no bare delivery exists", none)
+      continue
+    }
+
+    expect encode(puzzle) == plan.tidy_lines().join("\n")
+    expect puzzle.par > 0 and shortest == if puzzle.par <= 7 { puzzle.par } else { none }
+  }
+}
+
+test "no damaged file panics, or gets a control character printed" (at: u8, damage: List<u8>) {
+  place = Int(at) % pie.size
+  said = tidied(concat([pie.bytes[..place], damage, pie.bytes[place + 1..]]))
+  expect not said.char_list().any(c => c != '\n' and c.is_unsafe_to_print())
 }
