@@ -23,6 +23,15 @@ pub fn Legend.country(self, country: Country) -> Str { @countries[Int(country)] 
 
 pub fn Legend.wrapper(self, wrapper: Wrapper) -> Str { @wrappers[Int(wrapper)] }
 
+// The same for claims, which need an answer even for a place that the legend doesn't use.
+pub spec fn Legend.country_name(self, country: Country) -> Str {
+  if Int(country) < @countries.size { @countries[Int(country)] } else { "" }
+}
+
+pub spec fn Legend.wrapper_name(self, wrapper: Wrapper) -> Str {
+  if Int(wrapper) < @wrappers.size { @wrappers[Int(wrapper)] } else { "" }
+}
+
 pub data Parcel { at: Country, layers: List<Wrapper> = [] }
 
 // At most one border leads from a country to another, so naming a neighbor names a crossing.
@@ -31,8 +40,13 @@ pub type Atlas {
   pub readonly address: Country,
   rules: [[Rule?; country_count]; country_count],
 }
+  // A border only leads to a country that has a name.
+  claim every from: Country, to: Country {
+    if @rules[Int(from)][Int(to)] is not none { Int(to) < @legend.countries.size }
+  }
 
 pub fn Atlas.new(legend: Legend, address: Country, borders: [(Country, Country, Rule)]) -> Atlas {
+  require borders.all(border => Int(border.1) < legend.countries.size)
   claim result.legend == legend and result.address == address
 
   // It has every border that's listed, and no others.
@@ -56,6 +70,11 @@ pub fn Atlas.new(legend: Legend, address: Country, borders: [(Country, Country, 
 pub fn Atlas.name(self, country: Country) -> Str { @legend.country(country) }
 
 pub fn Atlas.border(self, from: Country, to: Country) -> Rule? { @rules[Int(from)][Int(to)] }
+
+// Whether `first` comes no later in the alphabet than `second`, ignoring case.
+pub spec fn Atlas.is_in_order(self, first: Country, second: Country) -> Bool {
+  @legend.country_name(first).lower_ascii() <= @legend.country_name(second).lower_ascii()
+}
 
 pub fn Atlas.exits(self, from: Country) -> List<(Country, Rule)> {
   claim every to: Country, rule: Rule { result.has((to, rule)) == (@border(from, to) == rule) }

@@ -100,7 +100,7 @@ spec fn Game.has_followed(self, earlier: Game, route: [Country]) -> Bool {
 
 // Whether the reply says where the parcel is, and draws its layers.
 spec fn shows(reply: [u8], trip: Trip) -> Bool {
-  heading = "The parcel is in " + trip.atlas.name(trip.parcel.at) + ":"
+  heading = "The parcel is in " + trip.atlas.legend.country_name(trip.parcel.at) + ":"
   ink(reply).contains(ink(heading) + drawing(trip.atlas.legend, trip.parcel.layers, 24))
 }
 
@@ -111,11 +111,10 @@ spec fn stops(atlas: Atlas, start: Parcel, history: [Crossing], began: Int) -> [
 
   last = history[history.size - 1]
   layers = layers_after(start, history)
+  entered = atlas.legend.country_name(last.to)
   warning = "This is the address, but nobody will sign for it while it's wrapped."
   stops(atlas, start, history[..history.size - 1], began)
-    + ink(
-      "The border into " + atlas.name(last.to) + " " + view.effect(atlas.legend, last.rule) + "."
-    )
+    + ink("The border into " + entered + " " + view.effect_words(atlas.legend, last.rule) + ".")
     + drawing(atlas.legend, layers, 24)
     + if last.to == atlas.address and layers.size > 0 { ink(warning) } else { [] }
 }
@@ -381,12 +380,12 @@ spec fn is_true_hint(reply: [u8], trip: Trip) -> Bool {
     reply == "The gift has already been delivered."
   } else if any limit: Int { can_deliver(trip.atlas, at, layers, limit) } {
     any to: Country, left: Size {
-      says_to_cross(reply, trip.atlas.name(to), left)
+      says_to_cross(reply, trip.atlas.legend.country_name(to), left)
         and can_deliver_via(trip.atlas, at, layers, to, left)
         and not can_deliver(trip.atlas, at, layers, left - 1)
         and every other: Country {
           if can_deliver_via(trip.atlas, at, layers, other, left) {
-            trip.atlas.name(to).lower_ascii() <= trip.atlas.name(other).lower_ascii()
+            trip.atlas.is_in_order(to, other)
           }
         }
     }

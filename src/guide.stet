@@ -238,7 +238,7 @@ pub fn Guide.hint(self, parcel: Parcel) -> Hint {
   claim if result is :cross(to, crossings) {
     every other: Country {
       if can_deliver_via(@atlas, parcel.at, parcel.layers, other, crossings) {
-        @atlas.name(to).lower_ascii() <= @atlas.name(other).lower_ascii()
+        @atlas.is_in_order(to, other)
       }
     }
   }
@@ -247,6 +247,7 @@ pub fn Guide.hint(self, parcel: Parcel) -> Hint {
 
   var best: Hint = :hopeless
   for done, to in all_countries {
+    invariant if best is :cross(chosen, _) { Int(chosen) < done }
     invariant every tried: Country, limit: Int {
       if Int(tried) < done and can_deliver_via(@atlas, parcel.at, parcel.layers, tried, limit) {
         best is :cross(chosen, fewest)

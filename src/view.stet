@@ -33,7 +33,7 @@ spec fn ink_of_layers(legend: Legend, wrappers: [Wrapper], room: Int) -> [u8] {
     return ink("..." + decimal_with_commas(wrappers.size) + " more... >")
   }
 
-  ink(legend.wrapper(outermost) + " >")
+  ink(legend.wrapper_name(outermost) + " >")
     + ink_of_layers(legend, wrappers[..wrappers.size - 1], room - 1)
 }
 
@@ -65,7 +65,20 @@ pub fn join_lines(lines: [Text]) -> Text {
 
 pub fn paragraph(text: Str) -> Text { fill(text.words().map(word => copy word)) }
 
+// What has to be said of a border, on a map or in a puzzle file.
+pub spec fn effect_words(legend: Legend, rule: Rule) -> [u8] {
+  match rule {
+    :open => "waves it through"
+    :add(given) => "adds " + legend.wrapper_name(given)
+    :remove(taken) => "takes off " + legend.wrapper_name(taken)
+    :swap(taken, given) =>
+      "swaps " + legend.wrapper_name(taken) + " for " + legend.wrapper_name(given)
+  }
+}
+
 pub fn effect(legend: Legend, rule: Rule) -> Text {
+  claim result == effect_words(legend, rule)
+
   match rule {
     :open => "waves it through"
     :add(given) => "adds {legend.wrapper(given)}"
