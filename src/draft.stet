@@ -1,6 +1,6 @@
 // Gathers what the lines of a puzzle file say, and makes the puzzle once they've all been read.
 import printf
-import ./atlas { Atlas, Country, Legend, Parcel, country_count }
+import ./atlas { Atlas, Country, Legend, Parcel, can_deliver, country_count }
 import ./command
 import ./puzzle { Puzzle }
 import ./wrapping { Rule, Wrapper, wrapper_count }
@@ -112,23 +112,69 @@ fn enroll(edit names: List<Text>, word: Str) -> Size {
 }
 
 pub fn Draft.finish(self) -> Puzzle {
+  claim if succeeds {
+    @title == result.title
+      and result.story == (@story else "")
+      and @describes(result.guide.atlas, result.start)
+  }
+
   title = @title else fail Fault { reason: "title is missing" }
   from = @from else fail Fault { reason: "from is missing" }
   to = @to else fail Fault { reason: "to is missing" }
 
-  legend = Legend {
-    countries: @countries.sorted_by(name => name.lower_ascii()),
-    wrappers: @wrappers,
-  }
-
+  countries = @countries.sorted_by(name => name.lower_ascii())
+  legend = Legend { countries, wrappers: @wrappers }
   borders = @borders.map(((a, b, rule)) => (numbered(legend, a), numbered(legend, b), rule))
-  atlas = Atlas(legend, numbered(legend, to), borders)
   start = Parcel { at: numbered(legend, from), layers: @layers else [] }
-  if atlas.is_delivered(start) { fail Fault { reason: "the gift is already delivered" } }
-  Puzzle.of(title, @story else "", atlas, start)
-    else fail Fault { reason: "no bare delivery exists" }
+  playable(title, @story else "", Atlas(legend, numbered(legend, to), borders), start)
 }
 
 fn numbered(legend: Legend, name: Text) -> Country {
+  claim Int(result) < legend.countries.size and legend.country_name(result) == name
+
   Country(legend.countries.find(name) else panic("every country was enrolled"))
+}
+
+fn playable(title: Str, story: Str, atlas: Atlas, start: Parcel) -> Puzzle {
+  spec is_delivered = start.at == atlas.address and start.layers.size == 0
+  spec is_possible = any limit: Int { can_deliver(atlas, start.at, start.layers, limit) }
+  claim if is_delivered {
+    fails Fault { reason: "the gift is already delivered" }
+  } else if is_possible {
+    succeeds
+      and result.title == title
+      and result.story == story
+      and result.guide.atlas == atlas
+      and result.start == start
+  } else {
+    fails Fault { reason: "no bare delivery exists" }
+  }
+
+  if atlas.is_delivered(start) { fail Fault { reason: "the gift is already delivered" } }
+  Puzzle.of(title, story, atlas, start) else fail Fault { reason: "no bare delivery exists" }
+}
+
+// Whether the parcel and its address are the draft's, and the atlas has its borders and no others.
+spec fn Draft.describes(self, atlas: Atlas, start: Parcel) -> Bool {
+  legend = atlas.legend
+  @from == legend.country_name(start.at)
+    and @to == legend.country_name(atlas.address)
+    and start.layers == (@layers else [])
+    and legend.wrappers == @wrappers
+    and (every border in @borders {
+      any from: Country, to: Country {
+        legend.country_name(from) == border.0
+          and legend.country_name(to) == border.1
+          and atlas.border(from, to) == border.2
+      }
+    })
+    and every from: Country, to: Country {
+      if atlas.border(from, to) is some(rule) {
+        any border in @borders {
+          legend.country_name(from) == border.0
+            and legend.country_name(to) == border.1
+            and rule == border.2
+        }
+      }
+    }
 }

@@ -209,6 +209,19 @@ pub fn Game.respond(edit self, command: Command) -> Text {
     }
   }
 
+  // A load starts the puzzle that was read from that file, and a refused one changes nothing.
+  claim if command is :load(file) {
+    (any puzzle_file.load(named) returned puzzle {
+      named == file and @is_new(:loaded, puzzle) and shows(result, @trip)
+    }) or (puzzle_file.load never returned _ and self == old self)
+  }
+
+  // What's exported is the puzzle as it began, and a file is written only when that's asked for.
+  claim if command is :export(none) { result == puzzle_file.encode(@puzzle) }
+  claim before puzzle_file.save_new(file, puzzle) {
+    command is :export(some(named)) and named == file and puzzle == old @puzzle
+  }
+
   // A surprise that the game picks has a number that a player can type.
   claim if command is :next | :surprise(none) and @source is :surprise(number) {
     1 <= number <= 99_999

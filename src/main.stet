@@ -5,6 +5,9 @@ import ./command
 import ./game { Game }
 import ./mailbag
 
+// No existing file is ever changed, since the only call that writes needs the name to be free.
+claim never uses files except [files.read, io.save_new]
+
 // A route puzzle: deliver a gift with no wrappers left. Type "help" once it has started.
 data Options {
   puzzle: Int?,     // start at this puzzle, and not the first

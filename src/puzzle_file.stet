@@ -12,6 +12,13 @@ const byte_order_mark = "\u{feff}"
 const blanks = ascii_set(" \t")
 
 pub fn load(file: Str) -> Puzzle fails Fault {
+  // The puzzle is made from all that was read from that file.
+  claim if succeeds {
+    any io.read(source, _) returned contents {
+      source.bytes == path(file).bytes and decode(contents) returned result
+    }
+  }
+
   contents = read_file(path(file)) catch _ { fail Fault { reason: "it can't be read" } }
   decode(contents)
 }
