@@ -1,4 +1,6 @@
 // Gathers what the lines of a puzzle file say, and makes the puzzle once they've all been read.
+part draft_spec
+
 import printf
 import ./atlas { Atlas, Country, Legend, Parcel, can_deliver, country_count }
 import ./command
@@ -38,6 +40,22 @@ fn Draft.has(self, field: Field) -> Bool {
 }
 
 pub fn Draft.set(edit self, field: Field, value: Str) {
+  // It takes in that field, which it didn't have, and keeps all that earlier lines gave it.
+  claim if succeeds {
+    not (old self).has(field) and @has(field) and @keeps(old self)
+  }
+
+  claim every other: Field {
+    if succeeds and other != field { @has(other) == (old self).has(other) }
+  }
+
+  claim @borders == old @borders
+  claim if succeeds and field is :from { @from is some(name) and is_spelling(name, value) }
+  claim if succeeds and field is :to { @to is some(name) and is_spelling(name, value) }
+  claim if succeeds and field is :layers {
+    @layers is some(layers) and are_layers(@wrappers, layers, value.words().list())
+  }
+
   if @has(field) { fail Fault { reason: "{field.name} is given twice" } }
   match field {
     :title if value.is_empty() => fail Fault { reason: "the title is empty" }
@@ -59,12 +77,33 @@ fn prose(field: Field, value: Str) -> Text {
 
 // A file lists layers from the outside in, and a parcel from the gift outward.
 fn Draft.layers_named(edit self, outside_in: [Str]) -> List<Wrapper> {
+  claim if succeeds { are_layers(@wrappers, result, outside_in) }
+  claim (old @wrappers).is_prefix_of(@wrappers)
+
   var layers = List<Wrapper>()
-  for word in outside_in { layers.push(@wrapper(word)) }
+  for done, word in outside_in {
+    invariant layers.size == done and (old @wrappers).is_prefix_of(@wrappers)
+    invariant every at, layer in layers { is_wrapper(@wrappers, layer, outside_in[at]) }
+
+    layers.push(@wrapper(word))
+  }
+
   layers.reversed()
 }
 
 pub fn Draft.add_border(edit self, from_word: Str, to_word: Str, effect: [Str]) {
+  // It takes in that one border, and keeps all that earlier lines gave it.
+  claim if succeeds {
+    @borders.size == old @borders.size + 1
+      and @keeps(old self)
+      and @borders.last() is some((from, to, rule))
+      and is_spelling(from, from_word)
+      and is_spelling(to, to_word)
+      and is_rule(@wrappers, rule, effect)
+  }
+
+  claim every field: Field { @has(field) == (old self).has(field) }
+
   from = @country(from_word)
   to = @country(to_word)
   if @borders.any(border => border.0 == from and border.1 == to) {
@@ -76,6 +115,9 @@ pub fn Draft.add_border(edit self, from_word: Str, to_word: Str, effect: [Str]) 
 }
 
 fn Draft.rule(edit self, effect: [Str]) -> Rule {
+  claim if succeeds { is_rule(@wrappers, result, effect) }
+  claim (old @wrappers).is_prefix_of(@wrappers)
+
   match effect.map(word => word.lower_ascii()) {
     ["waves", "it", "through"] => :open
     ["adds", _] => :add(@wrapper(effect[1]))
@@ -101,6 +143,9 @@ fn Draft.wrapper(edit self, word: Str) -> Wrapper {
 
 // Finds a name in any case, and adds it if it's new. Returns its place in the list.
 fn enroll(edit names: List<Text>, word: Str) -> Size {
+  claim if succeeds { is_place(names, result, word) }
+  claim (old names).is_prefix_of(names)
+
   if names.find_where(name => name.bytes.equals_no_case_ascii(word)) is some(place) { return place }
   if not (1 <= word.size <= max_name_size and word.bytes.all(byte => byte.is_letter())) {
     shown = printf.replace_control_chars(word)
@@ -152,29 +197,4 @@ fn playable(title: Str, story: Str, atlas: Atlas, start: Parcel) -> Puzzle {
 
   if atlas.is_delivered(start) { fail Fault { reason: "the gift is already delivered" } }
   Puzzle.of(title, story, atlas, start) else fail Fault { reason: "no bare delivery exists" }
-}
-
-// Whether the parcel and its address are the draft's, and the atlas has its borders and no others.
-spec fn Draft.describes(self, atlas: Atlas, start: Parcel) -> Bool {
-  legend = atlas.legend
-  @from == legend.country_name(start.at)
-    and @to == legend.country_name(atlas.address)
-    and start.layers == (@layers else [])
-    and legend.wrappers == @wrappers
-    and (every border in @borders {
-      any from: Country, to: Country {
-        legend.country_name(from) == border.0
-          and legend.country_name(to) == border.1
-          and atlas.border(from, to) == border.2
-      }
-    })
-    and every from: Country, to: Country {
-      if atlas.border(from, to) is some(rule) {
-        any border in @borders {
-          legend.country_name(from) == border.0
-            and legend.country_name(to) == border.1
-            and rule == border.2
-        }
-      }
-    }
 }
