@@ -1,5 +1,6 @@
 // These tests run the real main on a simulated machine.
 import server/scenarios { CommandResult, check_concurrent, run_command, write_file }
+import ./sessions
 
 fn with_tool(scene: fn()) { scenarios.run(main, autostart: false, scene) }
 
@@ -46,7 +47,7 @@ test "a refused --load says why on standard error, and plays nothing" with scena
   with_tool(() => {
     expect run_command("--load a.txt", input: "hint\n")
       == CommandResult { exit_code: 2, stderr: "Can't load a.txt: it can't be read.\n" }
-    write_file("a.txt", "{stroll}layers: tin")
+    write_file("a.txt", sessions.odd_and_even)
     expect run_command("--load a.txt", input: "hint\n")
       == CommandResult { exit_code: 2, stderr: "Can't load a.txt: no bare delivery exists.\n" }
   })
@@ -56,6 +57,15 @@ test "of two games that export to one name at once, just one writes it" with sce
   with_tool(() => {
     export = "export a.txt\n"
     check_concurrent("1", "2", first_input: export, second_input: export)
+  })
+}
+
+test "each of the owner's sessions prints just what it should" with scenarios {
+  session = each(sessions.all())
+  with_tool(() => {
+    for (name, text) in session.files { write_file(name, text) }
+    expect run_command(session.arguments, input: session.typed)
+      == CommandResult { stdout: "{game.welcome}\n\n{session.printed}\n\n" }
   })
 }
 
