@@ -40,10 +40,11 @@ pub fn save_new(file: Str, puzzle: Puzzle) fails io.Error {
 fn path(file: Str) -> Path { system.any_path(file) }
 
 fn decode(contents: [u8]) -> Puzzle fails Fault {
-  var draft = Draft()
-  for index, line in (contents.strip_prefix(byte_order_mark) else contents).split('\n').list() {
+  var draft = Draft(), number = 0
+  for line in (contents.strip_prefix(byte_order_mark) else contents).split('\n') {
+    number += 1
     read_line(edit draft, line.strip_suffix("\r") else line) catch fault {
-      fail Fault { reason: "line {index + 1}: {fault.reason}" }
+      fail Fault { reason: "line {number}: {fault.reason}" }
     }
   }
 

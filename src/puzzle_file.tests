@@ -157,3 +157,22 @@ test "no damaged file panics, or gets a control character printed" (at: u8, dama
   said = tidied(concat([pie.bytes[..place], damage, pie.bytes[place + 1..]]))
   expect not said.char_list().any(c => c != '\n' and c.is_unsafe_to_print())
 }
+
+// A search for the longest delivery found this map. Another solver gave the same length.
+test "a puzzle whose shortest delivery takes 80 million crossings is no impossible one" {
+  lines = """
+    title: Long; from: G; to: F; layers: z; A -> A takes off w; A -> C takes off x;
+    A -> F adds z; A -> G swaps y for x; B -> C swaps x for w; B -> G swaps y for w;
+    B -> I takes off w; B -> K adds z; C -> A adds x; C -> D swaps w for w; C -> J takes off x;
+    C -> K swaps y for x; D -> A swaps y for z; D -> D swaps w for y; D -> G takes off z;
+    D -> I adds z; E -> F swaps x for x; E -> J adds y; E -> K takes off y; F -> E adds x;
+    F -> F takes off x; F -> G swaps z for w; F -> I swaps x for x; G -> B takes off z;
+    G -> C swaps y for z; G -> D adds z; G -> E swaps x for w; G -> K swaps w for z;
+    I -> A takes off x; I -> B adds w; I -> D takes off w; I -> K swaps y for w; J -> C adds z;
+    J -> E takes off x; J -> F swaps x for y; J -> K adds x; K -> E adds y;
+    K -> F swaps y for w; K -> G swaps w for z
+    """
+  puzzle = decode(lines.replace(";", "\n"))
+  expect puzzle.par == 80_754_626
+  expect puzzle.guide.hint(puzzle.start) is :cross(_, 80_754_626)
+}
