@@ -55,11 +55,7 @@ pub fn Atlas.new(legend: Legend, address: Country, borders: [(Country, Country, 
   }
 
   var rules: [[Rule?; country_count]; country_count] = [[none; country_count]; country_count]
-  for done, (from, to, rule) in borders {
-    invariant every a: Country, b: Country, listed: Rule {
-      (rules[Int(a)][Int(b)] == listed) == borders[..done].has((a, b, listed))
-    }
-
+  for (from, to, rule) in borders {
     if rules[Int(from)][Int(to)] is not none { panic("a border is listed twice") }
     rules[Int(from)][Int(to)] = rule
   }

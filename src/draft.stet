@@ -81,12 +81,7 @@ fn Draft.layers_named(edit self, outside_in: [Str]) -> List<Wrapper> {
   claim (old @wrappers).is_prefix_of(@wrappers)
 
   var layers = List<Wrapper>()
-  for done, word in outside_in {
-    invariant layers.size == done and (old @wrappers).is_prefix_of(@wrappers)
-    invariant every at, layer in layers { is_wrapper(@wrappers, layer, outside_in[at]) }
-
-    layers.push(@wrapper(word))
-  }
+  for word in outside_in { layers.push(@wrapper(word)) }
 
   layers.reversed()
 }

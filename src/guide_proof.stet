@@ -237,7 +237,6 @@ proof fn has_first_crossing(
 
   (end, spent) = first_leg(chart, at, under, outermost, limit)
   prove is_best_shed(atlas, chart, outermost, at, end, chart.shed(outermost, at, end))
-  prove is_within(chart.shed(outermost, at, end), spent)
   if all_countries.first_where(to => sheds_via(atlas, chart, outermost, at, to, end, spent))
         is some(to)
       and atlas.border(at, to) is some(rule) {
@@ -298,11 +297,6 @@ proof fn no_better_crossing(
   }
 }
 
-proof fn bare_crossing(atlas: Atlas, chart: Chart, at: Country, to: Country, limit: Int) {
-  claim is_charted_via(atlas, chart, at, [], to, limit)
-    == (atlas.border(at, to) is some(rule) and delivers_bare_after(chart, rule, to, limit - 1))
-}
-
 proof fn one_crossing(atlas: Atlas, chart: Chart, at: Country, layers: [Wrapper], limit: Int) {
   require is_improvement(atlas, chart, chart), 0 <= limit <= Int.max_value()
   claim is_charted(chart, at, layers, limit)
@@ -320,12 +314,9 @@ proof fn one_crossing(atlas: Atlas, chart: Chart, at: Country, layers: [Wrapper]
       no_better_crossing(atlas, chart, at, under, outermost, to, limit)
     }
   } else {
-    prove is_best_bare(atlas, chart, at, chart.bare[Int(at)])
     prove every to: Country {
       is_charted_via(atlas, chart, at, layers, to, limit)
         == (atlas.border(at, to) is some(rule) and delivers_bare_after(chart, rule, to, limit - 1))
-    } by {
-      bare_crossing(atlas, chart, at, to, limit)
     }
   }
 }
