@@ -45,6 +45,9 @@ The ticket on puzzle files leaves these open. These are the readings that were c
 - In a puzzle file, `->` needs a space on each side, and a colon needs none. An empty `story:` or
   `layers:` is allowed, and counts as given. A wrapper may share its name with a country or a command.
 - `load` and `export` are command words, so no country can have those names.
+- A line with several faults is refused for its leftmost.
+- FILE may be any path, and `~` in it isn't expanded. A pipe can be loaded, but a folder or a device
+  "can't be read". To `export`, a folder or a link "already exists", even a link that leads nowhere.
 - The game exits with 0 at `quit` or the end of its input, 1 if the input can't be read, 2 for a
   wrong command line or a refused `--load`, 101 if its output can't be written, and 141 if its output
   pipe is closed.

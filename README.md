@@ -2,11 +2,13 @@
 
 A route puzzle for the terminal. You're mailing a present across fussy little countries, whose
 borders add, take off or swap the parcel's outermost wrapper. It has to reach its address with
-nothing left around it. There are eight numbered puzzles, and any number of made-up ones.
+nothing left around it. There are eight numbered puzzles, any number of made-up ones, and those
+that you write yourself.
 
     stet build
-    tmp/main       # starts at the first puzzle
-    tmp/main 5     # starts at the fifth
+    tmp/main                  # starts at the first puzzle
+    tmp/main 5                # starts at the fifth
+    tmp/main --load pie.txt   # starts at the puzzle in that file
 
 Type a country's name or initial to cross into it, or several on one line. `hint` gives the next
 crossing of a shortest delivery, or says that none exists and how far to `undo`. `map` lists the
@@ -26,6 +28,34 @@ takes time in step with the number of layers. src/guide.stet explains how, and s
 why it's right. Finding how far to undo repeats that work for a few earlier stops: about 20 of them
 after a million crossings.
 
+## Puzzles of your own
+A puzzle file has lines like these, in any order:
+
+    title: A Pie for the Miller
+    story: The ford is deep.
+    from: Market
+    to: Mill
+    layers: tin straw
+    Ford -> Ford adds straw
+    Ford -> Mill takes off straw
+    Market -> Marsh swaps tin for wax
+    Marsh -> Ford takes off wax
+    Mill -> Market waves it through
+
+`story` and `layers` (outermost first, any number) are optional. Blank lines, lines beginning `#`,
+extra spaces and Windows line ends are ignored. There may be 10 countries and 4 wrappers, and one
+border from any country to any other, or to itself. Names have 1 to 20 letters, A to Z, match in any
+case, and are shown as first spelled. A country can't have a command's name, such as `Help` or `M`.
+
+- `load FILE` checks the puzzle and starts it. FILE is the rest of the line. To go to a country,
+  type its whole name, or a start that only it has. Command words always win, so `m` is still `map`.
+- A refused load leaves your game as it was, and says why: the file can't be read, a line is faulty
+  (it names the first), `title`, `from` or `to` is missing, the gift is already delivered, or no
+  bare delivery exists. With `--load`, that goes to standard error, and the exit code is 2.
+  `--load` can't accompany a puzzle number.
+- `export` prints the current puzzle as it began, in that form, whether it's numbered, a surprise or
+  loaded. `export FILE` writes it to a new file, and refuses a name that's taken.
+
 ## What's proved
 For any map and any layers:
 - A map has just the borders that were listed for it, and a puzzle the map and parcel that it's given.
@@ -42,25 +72,42 @@ For every command, once its line has been read (`Game.respond` in src/game.stet)
   question, undoing more crossings than were made, or an unknown puzzle number.
 - `undo N` gives back exactly the parcel of N crossings ago, and `restart` the one that was posted.
 - A hint names a crossing that's allowed and begins a shortest delivery, and gives its length. A tie
-  goes to the neighbor that's first in the alphabet. After you follow it, the next hint's count is
-  one less, down to the delivery.
+  goes to the neighbor that's first in the alphabet, ignoring case. After you follow it, the next
+  hint's count is one less, down to the delivery.
 - A hint says that no delivery exists just when none does (in fewer than 2^63 crossings). Its
   `undo N` leads to a stop that has one, and no later stop does (in up to 2^56 crossings).
 - The parcel's own layers are drawn, from the outside in: all of them for `layers`, and otherwise
   the outermost 24 and a count of the rest. That's so for `look`, for each stop on a route in turn,
   and after an undo, a restart or a new puzzle. These proofs ignore spaces and line breaks.
+- `load` starts afresh the puzzle that was made from that file's bytes, and draws its parcel. A
+  refused load, or any export, leaves the game as it was. An export is given the puzzle as it began.
 - The game is given the command that was just read, and its reply is printed.
+
+For puzzle files, once a line has been split into its parts (src/draft.stet):
+- An accepted `from`, `to`, `layers` or border line is taken in as it's written, with its names in
+  any case and its layers from the outside in. Nothing that an earlier line gave is changed or lost.
+- The puzzle has the start, address, layers and borders that were taken in, and no other borders.
+- That map and parcel are refused as already delivered just when they are, and as impossible just
+  when no bare delivery exists (in fewer than 2^63 crossings). Otherwise they're accepted.
+- The program's only way to write a file is `io.save_new`, which needs the name to be free.
 
 ## What's only tested or checked
 - Tested: turning a whole line into a command, the reason given when it can't be read, passing every
   command on to the game once, and the exit codes 0, 1 and 2.
-- Tested: the rest of each reply, such as the list of exits, the reason for a refusal, the words for
-  what a border does, a puzzle's stated length and the congratulations. `map` is proved to be given
-  the parcel's map and country, but drawing them is only tested. A model player, who knows only the
-  printed map, checks those replies in random games (src/player.tests).
+- Tested: the rest of each reply, such as the list of exits, the reason for a refusal, a puzzle's
+  stated length and the congratulations. `map` is proved to be given the parcel's map and country,
+  but drawing them is only tested. A model player, who knows only the printed map, checks those
+  replies in random games (src/player.tests).
+- Tested: splitting a file into lines and words and taking in each one, the title and the story,
+  which spelling is shown, and which lines are faulty and why. A model author types random files
+  carelessly, and solves them by a plain search (src/author.tests).
+- Tested: the text of an export, that loading it gives the same map, parcel and hints, that an
+  existing file is left alone even when two games export at once, and `--load`. The built program
+  loads and exports a million layers (test/files.sh).
 - Tested: that random surprises vary, and that a surprise has seven countries and is the same from
   one build to the next. 200 numbers are compared with what they've always given (test/surprises.py).
 - Tested: that working out hints and making up a puzzle come to an end. Hints are also compared with
   a plain search on random maps, and the built program is played with 300,000 layers.
-- Checked as it runs: indexes and sums, and that no border is listed twice. A count of crossings
-  above 2^56 would stop the program.
+- Checked as it runs: indexes and sums, that no border is listed twice, and that the countries have
+  names and are in the order of the alphabet. A count of crossings above 2^56 would stop the
+  program. The worst map that a search found takes about 2^27 to shed one layer.
