@@ -158,6 +158,10 @@ pub fn Draft.finish(self) -> Puzzle {
       and @describes(result.guide.atlas, result.start)
   }
 
+  // With nothing missing, it's refused only for what's wrong with that very map and parcel.
+  claim before playable(_, _, atlas, start) { @describes(atlas, start) }
+  claim if fails and @has(:title) and @has(:from) and @has(:to) { playable failed _ }
+
   title = @title else fail Fault { reason: "title is missing" }
   from = @from else fail Fault { reason: "from is missing" }
   to = @to else fail Fault { reason: "to is missing" }
