@@ -342,12 +342,15 @@ fn Game.go(edit self, route: [Country]) -> Text {
     invariant ink_of_all(lines)
       == stops(@trip.atlas, @trip.start, @trip.crossings, old @trip.length())
 
+    spec earlier = @trip.crossings
     rule = @trip.cross(to) catch refusal {
       lines.push(explain(refusal, @trip, to))
       if index + 1 < route.size { lines.push("The rest of that route is called off.") }
       break
     }
 
+    // The earlier stops are as they were. Saying so spares the prover a long search.
+    prove @trip.crossings[..@trip.length() - 1] == earlier
     lines.push("The border into {@trip.atlas.name(to)} {view.effect(@legend(), rule)}.")
     lines.push(view.layers(@legend(), @trip.parcel.layers))
     if to == @trip.atlas.address and not @trip.is_delivered() {
