@@ -1,11 +1,11 @@
 # Notes
 
 ## Open questions
-The ticket on puzzle files leaves these open. These are the readings that were chosen.
-- **Are extra spaces inside a title ignored too?** Yes. Each run of them becomes one, as in a story.
-- **Is a tab a space or a control character?** Inside a title or a story it's a control character.
-  Anywhere else it's a space. Marks that change the direction of text count as control characters.
-- **Is a file that isn't UTF-8 unreadable?** No. Its first such line is faulty, unless it's a comment.
+- **What should `hint N` give for a country that its initial doesn't name?** The ticket asks for
+  initials in any puzzle. But in a loaded one an initial may be shared (Market, Marsh), be a command
+  (`m`, `h`), or be another country's whole name (A, Ash). Typing the hint would then be refused or go
+  astray, against rule 3. So just those countries are given by their whole names, in lower case, as
+  in `marsh f mill`. Their shortest start that works would do too.
 
 ## Rules that must always hold
 1. Wrappers come off in exactly the reverse of the order they went on. A border looks at the
@@ -22,6 +22,8 @@ The ticket on puzzle files leaves these open. These are the readings that were c
 9. A well-formed puzzle is refused as impossible only if no bare delivery exists, however long.
    Otherwise its hints lead to a shortest one.
 10. A refused load, or any export, leaves my game as it was, and no existing file is ever changed.
+11. Asking for a hint of any length leaves my game as it was.
+12. From the same stop, a longer hint begins with the crossings of a shorter one.
 
 ## Other rules
 - Borders go one way. A swap admits only the wrapper that it names, and so it refuses a bare gift.
@@ -37,6 +39,8 @@ The ticket on puzzle files leaves these open. These are the readings that were c
   and hints are free.
 - Of two equally short deliveries, a hint picks the neighbor that's first in the alphabet. Maps and
   exits are in that order too, and it ignores case.
+- `hint N` gives the crossings that plain hints would give one after another, on a line that's never
+  wrapped. Its N may have a plus sign or leading zeros, as that of `undo` may.
 - A surprise has seven countries and takes 12 to 30 crossings. `surprise N` always gives the same
   puzzle for the same N, in every build. `next` gives a random one after the last puzzle, a
   surprise or a loaded puzzle.
@@ -44,6 +48,9 @@ The ticket on puzzle files leaves these open. These are the readings that were c
   no row.
 - In a puzzle file, `->` needs a space on each side, and a colon needs none. An empty `story:` or
   `layers:` is allowed, and counts as given. A wrapper may share its name with a country or a command.
+- Each run of spaces in a title or a story becomes one. A tab or a mark that changes the direction of
+  text is a control character there, and anywhere else a tab is a space.
+- A line of a puzzle file that isn't UTF-8 is faulty, unless it's a comment.
 - `load` and `export` are command words, so no country can have those names.
 - A line with several faults is refused for its leftmost.
 - FILE may be any path, and `~` in it isn't expanded. A pipe can be loaded, but a folder or a device
