@@ -262,6 +262,19 @@ pub fn Guide.hint(self, parcel: Parcel) -> Hint {
   best
 }
 
+// The crossings that hints would give one after another, up to `count` of them.
+pub fn Guide.route(self, start: Parcel, count: Size) -> List<Country> {
+  var parcel = copy start, route = List<Country>()
+  while route.size < count and @hint(parcel) is :cross(to, _) {
+    rule = @atlas.border(parcel.at, to) else panic("a hint follows a border")
+    rule.apply(edit parcel.layers)
+    parcel.at = to
+    route.push(to)
+  }
+
+  route
+}
+
 // A player who follows a hint is never turned back, stranded or led in a circle.
 pub fn hints_lead_home(guide: Guide, take trip: Trip) -> Bool {
   require trip.atlas == guide.atlas

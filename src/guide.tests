@@ -54,25 +54,52 @@ fn search(
   none
 }
 
-test "agrees with trying every route" (seed: u32) {
-  // Few countries and wrappers make routes cross each other often.
-  var rng = random.new(seed), borders = List<(Country, Country, Rule)>()
-  countries = rng.sample(all_countries, 4)
-  wrappers = rng.sample(all_wrappers, 2)
+// Few countries and wrappers make routes cross each other often.
+fn any_borders(
+  edit rng: random.Rng,
+  countries: [Country],
+  wrappers: [Wrapper],
+  exits: Size,
+) -> List<(Country, Country, Rule)> {
+  var borders = List<(Country, Country, Rule)>()
   for from in countries {
-    for to in rng.sample(countries, 2) {
+    for to in rng.sample(countries, exits) {
       (a, b) = (wrappers[rng.below(2)], wrappers[rng.below(2)])
       rules: List<Rule> = [:open, :add(a), :add(a), :remove(a), :remove(a), :swap(a, b)]
       borders.push((from, to, rules[rng.below(rules.size)]))
     }
   }
 
+  borders
+}
+
+test "agrees with trying every route" (seed: u32) {
+  var rng = random.new(seed)
+  countries = rng.sample(all_countries, 4)
+  wrappers = rng.sample(all_wrappers, 2)
+  borders = any_borders(edit rng, countries, wrappers, exits: 2)
   guide = Guide(Atlas(stock.legend, countries[0], borders))
   for at in countries {
     start = Parcel { at, layers: List.filled_by(rng.below(4), _ => wrappers[rng.below(2)]) }
     crossings = follow_hints(guide, start)
     expected = if crossings is some(count) and count <= 10 { crossings } else { none }
     expect search(borders, countries[0], start, 10) == expected
+  }
+}
+
+test "a route of any length is what hints give one after another" (seed: u32) {
+  var rng = random.new(seed)
+  countries = rng.sample(all_countries, 4)
+  wrappers = rng.sample(all_wrappers, 2)
+  guide =
+    Guide(Atlas(stock.legend, countries[0], any_borders(edit rng, countries, wrappers, exits: 4)))
+  for at in countries {
+    start = Parcel { at, layers: List.filled_by(rng.below(12), _ => wrappers[rng.below(2)]) }
+    var trip = Trip(guide.atlas, start)
+    for count in 0..12 {
+      expect guide.route(start, count) == trip.crossings.map(crossing => crossing.to)
+      if guide.hint(trip.parcel) is :cross(to, _) { _ = trip.cross(to) }
+    }
   }
 }
 
@@ -123,4 +150,5 @@ test "a tie goes to the neighbor that's first in the alphabet, but a shorter rou
     (wimple, etui, :open),
   ]))
   expect guide.hint(Parcel { at: ambry }) == :cross(cruet, 2)
+  expect guide.route(Parcel { at: ambry }, 5) == [cruet, etui]
 }
