@@ -122,3 +122,12 @@ fn country(word: Str, legend: Legend) -> Country {
   names = matches.map(country => legend.country(country)).join(" or ")
   fail Misread { message: "\"{word}\" could be {names}. Type more of it." }
 }
+
+// What to type to go to a country: its initial, or its whole name if the initial wouldn't do. In a
+// loaded puzzle, an initial may be shared, be a command, or be another country's whole name.
+pub fn word_for(wanted: Country, legend: Legend) -> Text {
+  name = legend.country(wanted).lower_ascii()
+  initial = name.first_bytes(1)
+  meant = country(initial, legend) catch _ { return name }
+  if meant == wanted { initial } else { name }
+}

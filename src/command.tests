@@ -170,3 +170,27 @@ test "only the puzzle's own countries can be named" {
   word = each("ambry", "ports", "dé")
   expect meaning(word) == "No country or command is called \"{word}\". Try \"help\"."
 }
+
+fn words_for(legend: Legend) -> Text {
+  all_countries[..legend.countries.size].map(country => word_for(country, legend)).join(" ")
+}
+
+test "a country's word is its initial, unless that's shared, a command or another country" {
+  expect words_for(stock.legend) == "a b c d e f g k t w"
+  expect words_for(harbors) == "d helper market port portly portugal"
+  expect words_for(Legend { countries: ["A", "Ash", "Quay", "Z"], wrappers: [] }) == "a ash quay z"
+}
+
+test "typing a country's word goes there, whatever the others are called" (seed: u32) {
+  var rng = random.new(seed)
+  names = List.filled_by(rng.between(1, 10), _ => {
+    List.filled_by(rng.between(1, 3), _ => ["a", "B", "g", "H", "m", "O"][rng.below(6)]).join("")
+  })
+
+  var countries = names.filter(name => not is_keyword(name)).sorted_by(name => name.lower_ascii())
+  countries.dedup_by(name => name.lower_ascii())
+  legend = Legend { countries, wrappers: [] }
+  for country in all_countries[..countries.size] {
+    expect parse(word_for(country, legend), legend) == :go([country])
+  }
+}
