@@ -5,9 +5,13 @@ import ./atlas { Country, Legend, all_countries }
 
 pub type Positive = Int where it >= 1
 
+const longest_hint = 50
+
+pub type HintLength = Int where 1 <= it <= longest_hint
+
 pub type Command =
   | go(route: List<Country>)
-  | hint
+  | hint(length: HintLength?)
   | undo(count: Positive)
   | restart
   | look
@@ -40,6 +44,7 @@ pub fn parse(line: [u8], legend: Legend) -> Command {
 
       command
     }
+    :hint => :hint(if rest.is_empty() { none } else { hint_length(rest) })
     :undo => :undo(if rest.is_empty() { 1 } else { number(rest, example: "undo 3") })
     :play => :play(number(rest, example: "play 2"))
     :surprise =>
@@ -61,10 +66,10 @@ fn file_after(first: Str, line: [u8]) -> Text? {
 }
 
 // A word that begins a command. It's either the whole command, or other words may follow it.
-type Keyword = alone(Command) | undo | play | surprise | go | load | export
+type Keyword = alone(Command) | hint | undo | play | surprise | go | load | export
 
 table keyword(word: Str) -> Keyword? {
-  "hint" or "h"           => :alone(:hint)
+  "hint" or "h"           => :hint
   "restart"               => :alone(:restart)
   "look"                  => :alone(:look)
   "layers" or "l"         => :alone(:layers)
@@ -93,6 +98,16 @@ fn number(words: [Str], example: Str) -> Positive {
   }
 
   Positive.of(value) else fail wrong
+}
+
+fn hint_length(words: [Str]) -> HintLength {
+  wrong = Misread {
+    message: "That takes one whole number from 1 to {longest_hint}, as in \"hint 5\".",
+  }
+
+  [word] = words else fail wrong
+  value = word.to_int() else fail wrong
+  HintLength.of(value) else fail wrong
 }
 
 fn route(words: [Str], legend: Legend) -> List<Country> {

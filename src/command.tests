@@ -16,7 +16,7 @@ test "a line may name a whole route" {
 
 test "commands" {
   expect typed("") == :look
-  expect typed("Hint") == :hint
+  expect typed("Hint") == :hint(none)
   expect typed("u") == :undo(1)
   expect typed("undo 12") == :undo(12)
   expect typed("play 3") == :play(3)
@@ -25,7 +25,7 @@ test "commands" {
 }
 
 test "each command answers to the words that help gives for it" {
-  expect typed(each("hint", "h")) == :hint
+  expect typed(each("hint", "h")) == :hint(none)
   expect typed(each("undo", "u")) == :undo(1)
   expect typed("u 3") == :undo(3)
   expect typed("restart") == :restart
@@ -37,6 +37,16 @@ test "each command answers to the words that help gives for it" {
   expect typed("export") == :export(none)
   expect typed("help") == :help
   expect typed(each("quit", "q")) == :quit
+}
+
+test "a hint's length is one whole number from 1 to 50" {
+  word = each("hint", "H")
+  for length in 1..=50 { expect typed("{word} {length}") == :hint(length) }
+  expect typed("{word} +05") == :hint(5)
+  for rest in ["0", "51", "-1", "b", "hint", "2 3", "1,0", "1.5", "5x", "99999999999999999999"] {
+    expect complaint("{word} {rest}")
+      == "That takes one whole number from 1 to 50, as in \"hint 5\"."
+  }
 }
 
 test "a file's name is the rest of the line, trimmed, with its case kept" {
@@ -110,7 +120,11 @@ fn is_true_of(complaint: Str, words: [Text]) -> Bool {
   quoted = complaint.split('"').get(1) else ""
   is_command = command_words.any(word => word == quoted)
   has_one_number = words is [_, word] and is_counting_number(word)
-  if complaint.starts_with("No country or command is called") {
+  if words is ["hint" | "h", ..] {
+    complaint.starts_with("That takes one whole number from 1 to 50")
+      and words.size > 1
+      and not (has_one_number and words[1].to_int() is some(1..=50))
+  } else if complaint.starts_with("No country or command is called") {
     words.any(word => word == quoted)
       and not is_command
       and not stock.legend.countries.any(name => name.lower_ascii().starts_with(quoted))

@@ -1,7 +1,7 @@
 // A sitting at the post office: takes the player's commands, and returns what to print.
 import printf
 import ./atlas { Atlas, Country, Legend, Parcel, can_deliver, can_deliver_via }
-import ./command { Command, Positive }
+import ./command { Command, HintLength, Positive }
 import ./mailbag
 import ./puzzle { Puzzle }
 import ./puzzle_file
@@ -22,6 +22,7 @@ const help = """
     Bobbin, or b  cross into a neighboring country
     b c d         cross several borders in a row
     hint, h       the next crossing of a shortest delivery, if there is one
+    hint, h N     the next N crossings, from 1 to 50, as a line to type
     undo, u [N]   take back the last crossing, or the last N
     restart       take them all back
     look          where the parcel is, and the ways on (an empty line does too)
@@ -173,11 +174,11 @@ pub fn Game.introduction(self) -> Text {
 
 pub fn Game.respond(edit self, command: Command) -> Text {
   // Asking is free.
-  claim if command is :hint | :look | :layers | :map | :list | :export(_) | :help | :quit {
+  claim if command is :hint(_) | :look | :layers | :map | :list | :export(_) | :help | :quit {
     self == old self
   }
 
-  claim if command is :hint { is_true_hint(result, @trip) }
+  claim if command is :hint(none) { is_true_hint(result, @trip) }
 
   // A route is followed as far as its first refusal, and no further.
   claim if command is :go(route) { @has_followed(old self, route) }
@@ -242,7 +243,7 @@ pub fn Game.respond(edit self, command: Command) -> Text {
 
   match command {
     :go(route) => @go(route)
-    :hint => @hint()
+    :hint(length) => @hint(length)
     :undo(count) => @undo(count)
     :restart => {
       @trip = Trip(@puzzle.guide.atlas, @puzzle.start)
@@ -428,15 +429,16 @@ spec fn says_to_undo(reply: [u8], count: Int) -> Bool {
       + "\" to go back to the last stop that had one."
 }
 
-fn Game.hint(self) -> Text {
-  claim is_true_hint(result, @trip)
+fn Game.hint(self, length: HintLength?) -> Text {
+  claim if length is none { is_true_hint(result, @trip) }
 
   match @puzzle.guide.hint(@trip.parcel) {
     :delivered => "The gift has already been delivered."
     :hopeless => advice_to_undo(@undos_to_recover())
     :cross(to, left) => {
       prove can_deliver(@trip.atlas, @trip.parcel.at, @trip.parcel.layers, left)
-      advice_to_cross(@trip.atlas.name(to), left)
+      count = length else return advice_to_cross(@trip.atlas.name(to), left)
+      advice_to_follow(@legend(), @puzzle.guide.route(@trip.parcel, count), left)
     }
   }
 }
@@ -445,6 +447,11 @@ fn advice_to_cross(to: Str, left: Size) -> Text {
   claim says_to_cross(result, to, left)
 
   "Hint: go to {to}. The shortest delivery from here takes {crossings(left)}."
+}
+
+fn advice_to_follow(legend: Legend, route: [Country], left: Size) -> Text {
+  line = route.map(to => command.word_for(to, legend)).join(" ")
+  "Hint: the shortest delivery from here takes {crossings(left)}. Type this next:\n    {line}"
 }
 
 fn advice_to_undo(count: Int) -> Text {

@@ -1,6 +1,7 @@
 import random
 import system { FakeDisk }
 import ./atlas { all_countries }
+import ./author { Plan }
 import ./player { Player }
 
 with Fs, Disk, FileInfo, FileControl = FakeDisk.new()
@@ -22,7 +23,7 @@ test "each stop on a route shows its layers, and a wrapped arrival doesn't count
     """
   expect game.say("b c d").contains("Delivered, bare, in 5 crossings! It can be done in 3.")
   expect game.say("b").starts_with("The gift has arrived, and is staying in Doily.")
-  expect game.say("hint") == "The gift has already been delivered."
+  expect game.say(each("hint", "hint 1", "hint 50")) == "The gift has already been delivered."
 }
 
 test "a route stops at the first refusal" {
@@ -56,7 +57,7 @@ test "typing what each hint says delivers every puzzle in par" {
 test "a hint says when no delivery is left, and how far back one was" {
   var game = started(2)
   _ = game.say("c a c a")  // Nothing can take off a second layer of burlap.
-  expect game.say("hint") == """
+  expect game.say(each("hint", "hint 1", "hint 50")) == """
     Hint: no bare delivery exists from here, by any route.
     Type "undo 2" to go back to the last stop that had one.
     """
@@ -102,7 +103,7 @@ test "choosing a puzzle" {
   expect game.say("list").lines().size == 8
   expect game.say("list").lines()[1].words().list().join(" ")
     == "2 Marmalade for the Twins 6 crossings"
-  expect game.say("help").contains("undo, u [N]")
+  expect game.say("help").contains("undo, u [N]") and game.say("help").contains("hint, h N")
   expect game.say("next").starts_with("== Puzzle 2: Marmalade")
   expect game.say("play 9") == "The puzzles go from 1 to 8. Try \"list\"."
   expect game.source == :numbered(2)
@@ -139,7 +140,20 @@ test "questions and refused commands leave a trip as it was" {
   _ = game.say("c a c")
   before = game
   _ = game.say(
-    each("hint", "look", "layers", "map", "list", "export", "help", "undo 4", "play 9", "d a")
+    each(
+      "hint",
+      "hint 1",
+      "hint 50",
+      "look",
+      "layers",
+      "map",
+      "list",
+      "export",
+      "help",
+      "undo 4",
+      "play 9",
+      "d a",
+    )
   )
   expect game == before
 }
@@ -219,6 +233,53 @@ test "a loaded puzzle is introduced like any other, in the alphabet's order what
     """
   expect game.say("hint").starts_with("Hint: go to deWitt.")
   follow_hints(edit game)
+}
+
+test "a long hint spells out the countries that their initials wouldn't name" {
+  var game = started(1)
+  _ = game.load_text(errand)
+  expect game.say("hint 2") == """
+    Hint: the shortest delivery from here takes 2 crossings. Type this next:
+        d portly
+    """
+}
+
+// Typing a long hint has to do just what following that many plain hints does.
+fn follow_long_hint(edit game: Game, length: Int) {
+  before = game
+  var stepwise = copy game
+  [heading, line] =
+    game.say("hint {length}").lines().map(text => copy text) else panic("a hint has two lines")
+  expect game == before
+
+  takes = game.say("hint").cut_text(" takes ").1 else panic("a delivery is left")
+  expect heading == "Hint: the shortest delivery from here takes {takes} Type this next:"
+  expect "{game.say("hint 50").lines()[1]} ".starts_with("{line} ")
+
+  for _ in 0..length {
+    (_, some(advice)) = stepwise.say("hint").cut_text("Hint: go to ") else break
+    _ = stepwise.say(advice.cut('.').0)
+  }
+
+  expect not game.say(line).contains("The gift has arrived")
+  expect game == stepwise
+}
+
+test "typing what each long hint says delivers every puzzle and surprise in par" {
+  var game = started(1)
+  _ = game.say("{each("play", "surprise")} {each(1..=mailbag.puzzles.size)}")
+  length = each(1, 7, 50)
+  while not game.trip.is_delivered() { follow_long_hint(edit game, length) }
+  expect game.trip.length() == game.puzzle.par
+}
+
+test "a long hint can be typed in any loaded puzzle" (seed: u32) {
+  var rng = random.new(seed), game = started(1)
+  for _ in 0..5 {
+    if game.load_text(Plan(edit rng).careless_text(edit rng)).starts_with("== Loaded") {
+      follow_long_hint(edit game, rng.between(1, 8))
+    }
+  }
 }
 
 test "restart doesn't read a loaded puzzle again, and next leaves it for a surprise" {
