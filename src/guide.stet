@@ -28,6 +28,10 @@ data Chart {
 pub type Guide { pub readonly atlas: Atlas, chart: Chart }
   claim is_improvement(@atlas, @chart, @chart)
 
+// The costs of a parcel's innermost `depth` layers. While those stay on, only the layers around
+// them need working out again.
+data Core { depth: Size, costs: Costs }
+
 pub type Hint =
   | delivered
   | hopeless
@@ -180,21 +184,32 @@ fn Chart.wrapped(self, inner: Costs, wrapper: Wrapper) -> Costs {
   costs_by(from => @shed_then(wrapper, from, inner))
 }
 
+fn Chart.bare_core(self) -> Core { Core { depth: 0, costs: @bare } }
+
+// The costs of a parcel with these layers, which begin with the core's.
+fn Chart.costs(self, core: Core, layers: [Wrapper]) -> Costs {
+  var costs = core.costs
+  for depth in core.depth..layers.size { costs = @wrapped(costs, layers[depth]) }
+
+  costs
+}
+
+// The layers that are too deep for that many crossings to reach.
+fn Chart.core(self, layers: [Wrapper], crossings: Size) -> Core {
+  depth = max(layers.size - crossings, 0)
+  Core { depth, costs: @costs(@bare_core(), layers[..depth]) }
+}
+
 // The fewest crossings that deliver the parcel, or none if nothing does.
 pub fn Guide.distance(self, parcel: Parcel) -> Size? {
   claim every limit: Int {
     is_within(result, limit) == can_deliver(@atlas, parcel.at, parcel.layers, limit)
   }
 
-  var costs = @chart.bare
-  for depth, wrapper in parcel.layers {
-    invariant every from: Country, limit: Int {
-      is_within(costs[Int(from)], limit) == is_charted(@chart, from, parcel.layers[..depth], limit)
-    }
+  @distance_with(@chart.bare_core(), parcel)
+}
 
-    costs = @chart.wrapped(costs, wrapper)
-  }
-
+fn Guide.distance_with(self, core: Core, parcel: Parcel) -> Cost {
   prove every limit: Int {
     is_charted(@chart, parcel.at, parcel.layers, limit)
       == can_deliver(@atlas, parcel.at, parcel.layers, limit)
@@ -202,11 +217,11 @@ pub fn Guide.distance(self, parcel: Parcel) -> Size? {
     chart_is_exact(@atlas, @chart, parcel.at, parcel.layers, limit)
   }
 
-  costs[Int(parcel.at)]
+  @chart.costs(core, parcel.layers)[Int(parcel.at)]
 }
 
 // The same, for the routes that begin by crossing to `to`.
-fn Guide.distance_via(self, parcel: Parcel, to: Country) -> Cost {
+fn Guide.distance_via(self, core: Core, parcel: Parcel, to: Country) -> Cost {
   claim every limit: Int {
     is_within(result, limit) == can_deliver_via(@atlas, parcel.at, parcel.layers, to, limit)
   }
@@ -216,10 +231,14 @@ fn Guide.distance_via(self, parcel: Parcel, to: Country) -> Cost {
 
   var next = Parcel { at: to, layers: parcel.layers }
   rule.apply(edit next.layers)
-  plus(1, @distance(next))
+  plus(1, @distance_with(core, next))
 }
 
 pub fn Guide.hint(self, parcel: Parcel) -> Hint {
+  @hint_with(@chart.core(parcel.layers, crossings: 1), parcel)
+}
+
+fn Guide.hint_with(self, core: Core, parcel: Parcel) -> Hint {
   claim (result is :delivered) == (parcel.at == @atlas.address and parcel.layers.size == 0)
 
   // No delivery is ruled out while one exists.
@@ -255,7 +274,7 @@ pub fn Guide.hint(self, parcel: Parcel) -> Hint {
       }
     }
 
-    crossings = @distance_via(parcel, to) else continue
+    crossings = @distance_via(core, parcel, to) else continue
     if not (best is :cross(_, fewest) and fewest <= crossings) { best = :cross(to, crossings) }
   }
 
@@ -264,8 +283,9 @@ pub fn Guide.hint(self, parcel: Parcel) -> Hint {
 
 // The crossings that hints would give one after another, up to `count` of them.
 pub fn Guide.route(self, start: Parcel, count: Size) -> List<Country> {
+  core = @chart.core(start.layers, crossings: count)
   var parcel = copy start, route = List<Country>()
-  while route.size < count and @hint(parcel) is :cross(to, _) {
+  while route.size < count and @hint_with(core, parcel) is :cross(to, _) {
     rule = @atlas.border(parcel.at, to) else panic("a hint follows a border")
     rule.apply(edit parcel.layers)
     parcel.at = to
