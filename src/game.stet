@@ -479,7 +479,12 @@ fn Game.undos_to_recover(self) -> Int {
     count = (too_few + enough) / 2
     var earlier = copy @trip
     earlier.undo(count)
-    if @puzzle.guide.distance(earlier.parcel) is none { too_few = count } else { enough = count }
+    if @puzzle.guide.distance(earlier.parcel) is some(left) {
+      prove @trip.could_deliver(length - count, left)
+      enough = count
+    } else {
+      too_few = count
+    }
   }
 
   prove every later in length - too_few..=length {

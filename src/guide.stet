@@ -188,14 +188,27 @@ fn Chart.bare_core(self) -> Core { Core { depth: 0, costs: @bare } }
 
 // The costs of a parcel with these layers, which begin with the core's.
 fn Chart.costs(self, core: Core, layers: [Wrapper]) -> Costs {
+  proved require is_core(self, core, layers, 0)
+  claim every from: Country, limit: Int {
+    is_within(result[Int(from)], limit) == is_charted(self, from, layers, limit)
+  }
+
   var costs = core.costs
-  for depth in core.depth..layers.size { costs = @wrapped(costs, layers[depth]) }
+  for depth in core.depth..layers.size {
+    invariant every from: Country, limit: Int {
+      is_within(costs[Int(from)], limit) == is_charted(self, from, layers[..depth], limit)
+    }
+
+    costs = @wrapped(costs, layers[depth])
+  }
 
   costs
 }
 
 // The layers that are too deep for that many crossings to reach.
 fn Chart.core(self, layers: [Wrapper], crossings: Size) -> Core {
+  claim is_core(self, result, layers, crossings)
+
   depth = max(layers.size - crossings, 0)
   Core { depth, costs: @costs(@bare_core(), layers[..depth]) }
 }
@@ -210,6 +223,11 @@ pub fn Guide.distance(self, parcel: Parcel) -> Size? {
 }
 
 fn Guide.distance_with(self, core: Core, parcel: Parcel) -> Cost {
+  proved require is_core(@chart, core, parcel.layers, 0)
+  claim every limit: Int {
+    is_within(result, limit) == can_deliver(@atlas, parcel.at, parcel.layers, limit)
+  }
+
   prove every limit: Int {
     is_charted(@chart, parcel.at, parcel.layers, limit)
       == can_deliver(@atlas, parcel.at, parcel.layers, limit)
@@ -222,6 +240,7 @@ fn Guide.distance_with(self, core: Core, parcel: Parcel) -> Cost {
 
 // The same, for the routes that begin by crossing to `to`.
 fn Guide.distance_via(self, core: Core, parcel: Parcel, to: Country) -> Cost {
+  proved require is_core(@chart, core, parcel.layers, 1)
   claim every limit: Int {
     is_within(result, limit) == can_deliver_via(@atlas, parcel.at, parcel.layers, to, limit)
   }
@@ -239,6 +258,7 @@ pub fn Guide.hint(self, parcel: Parcel) -> Hint {
 }
 
 fn Guide.hint_with(self, core: Core, parcel: Parcel) -> Hint {
+  proved require is_core(@chart, core, parcel.layers, 1)
   claim (result is :delivered) == (parcel.at == @atlas.address and parcel.layers.size == 0)
 
   // No delivery is ruled out while one exists.
@@ -286,6 +306,8 @@ pub fn Guide.route(self, start: Parcel, count: Size) -> List<Country> {
   core = @chart.core(start.layers, crossings: count)
   var parcel = copy start, route = List<Country>()
   while route.size < count and @hint_with(core, parcel) is :cross(to, _) {
+    invariant route.size <= count and is_core(@chart, core, parcel.layers, count - route.size)
+
     rule = @atlas.border(parcel.at, to) else panic("a hint follows a border")
     rule.apply(edit parcel.layers)
     parcel.at = to

@@ -113,6 +113,14 @@ spec fn is_charted(chart: Chart, at: Country, layers: [Wrapper], limit: Int) -> 
   }
 }
 
+// Whether the core has the costs of the innermost of these layers, and is too deep for that many
+// crossings to reach.
+spec fn is_core(chart: Chart, core: Core, layers: [Wrapper], crossings: Int) -> Bool {
+  core.depth <= max(layers.size - crossings, 0) and every from: Country, limit: Int {
+    is_within(core.costs[Int(from)], limit) == is_charted(chart, from, layers[..core.depth], limit)
+  }
+}
+
 spec fn is_charted_via(
   atlas: Atlas,
   chart: Chart,
