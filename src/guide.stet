@@ -4,7 +4,7 @@
 // a layer is on, nothing under it matters. So it's enough to know, for each wrapper and each two
 // countries, how few crossings start in the first with that wrapper outermost, and end in the
 // second as its layer comes off. The cost of a whole parcel is then found a layer at a time.
-part guide_proof
+part guide_proof, guide_spec
 
 import ./atlas {
   Atlas, Country, Parcel, all_countries, can_deliver, can_deliver_via, country_count,
@@ -303,15 +303,36 @@ fn Guide.hint_with(self, core: Core, parcel: Parcel) -> Hint {
 
 // The crossings that hints would give one after another, up to `count` of them.
 pub fn Guide.route(self, start: Parcel, count: Size) -> List<Country> {
+  claim every total: Size {
+    if is_shortest(@atlas, start, total) {
+      result.size == min(count, total) and follows_hints(@atlas, start, result, total)
+    }
+  }
+
   core = @chart.core(start.layers, crossings: count)
   var parcel = copy start, route = List<Country>()
-  while route.size < count and @hint_with(core, parcel) is :cross(to, _) {
+  while route.size < count and @hint_with(core, parcel) is :cross(to, left) {
     invariant route.size <= count and is_core(@chart, core, parcel.layers, count - route.size)
+    invariant parcel.at == country_along(start, route)
+    invariant parcel.layers == layers_along(@atlas, start, route)
+    invariant every total: Size {
+      if is_shortest(@atlas, start, total) {
+        is_shortest(@atlas, parcel, total - route.size)
+          and follows_hints(@atlas, start, route, total)
+      }
+    }
+
+    spec before = parcel
+    prove is_shortest(@atlas, parcel, left)
+    prove every total: Size {
+      if is_shortest(@atlas, start, total) { left == total - route.size }
+    }
 
     rule = @atlas.border(parcel.at, to) else panic("a hint follows a border")
     rule.apply(edit parcel.layers)
     parcel.at = to
     route.push(to)
+    proof leaves_one_less(@atlas, before, parcel, rule, left)
   }
 
   route
