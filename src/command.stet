@@ -138,9 +138,17 @@ fn country(word: Str, legend: Legend) -> Country {
   fail Misread { message: "\"{word}\" could be {names}. Type more of it." }
 }
 
+// Whether the word is that country's initial or its whole name, in lower case.
+pub spec fn is_word_for(word: [u8], country: Country, legend: Legend) -> Bool {
+  name = legend.country_name(country).lower_ascii()
+  word == name or word == name.first_bytes(1)
+}
+
 // What to type to go to a country: its initial, or its whole name if the initial wouldn't do. In a
 // loaded puzzle, an initial may be shared, be a command, or be another country's whole name.
 pub fn word_for(wanted: Country, legend: Legend) -> Text {
+  claim is_word_for(result, wanted, legend)
+
   name = legend.country(wanted).lower_ascii()
   initial = name.first_bytes(1)
   meant = country(initial, legend) catch _ { return name }

@@ -2,6 +2,7 @@
 import printf
 import ./atlas { Atlas, Country, Legend, Parcel, can_deliver, can_deliver_via }
 import ./command { Command, HintLength, Positive }
+import ./guide { follows_hints, is_shortest }
 import ./mailbag
 import ./puzzle { Puzzle }
 import ./puzzle_file
@@ -178,7 +179,7 @@ pub fn Game.respond(edit self, command: Command) -> Text {
     self == old self
   }
 
-  claim if command is :hint(none) { is_true_hint(result, @trip) }
+  claim if command is :hint(length) { is_true_hint(result, @trip, length) }
 
   // A route is followed as far as its first refusal, and no further.
   claim if command is :go(route) { @has_followed(old self, route) }
@@ -391,11 +392,13 @@ fn Game.undo(edit self, count: Positive) -> Text {
 }
 
 // Whether a hint's words are true of the parcel as it is now.
-spec fn is_true_hint(reply: [u8], trip: Trip) -> Bool {
+spec fn is_true_hint(reply: [u8], trip: Trip, length: HintLength?) -> Bool {
   (at, layers) = (trip.parcel.at, trip.parcel.layers)
   if trip.is_delivered() {
     reply == "The gift has already been delivered."
   } else if any limit: Int { can_deliver(trip.atlas, at, layers, limit) } {
+    if length is some(count) { return is_true_long_hint(reply, trip, count) }
+
     any to: Country, left: Size {
       says_to_cross(reply, trip.atlas.legend.country_name(to), left)
         and can_deliver_via(trip.atlas, at, layers, to, left)
@@ -410,6 +413,27 @@ spec fn is_true_hint(reply: [u8], trip: Trip) -> Bool {
     any count: Int {
       says_to_undo(reply, count) and trip.is_last_chance(trip.length() - count)
     }
+  }
+}
+
+spec fn is_true_long_hint(reply: [u8], trip: Trip, count: Int) -> Bool {
+  any route: [Country], left: Size {
+    says_to_follow(reply, trip.atlas.legend, route, left)
+      and is_shortest(trip.atlas, trip.parcel, left)
+      and route.size == min(count, left)
+      and follows_hints(trip.atlas, trip.parcel, route, left)
+  }
+}
+
+spec fn says_to_follow(reply: [u8], legend: Legend, route: [Country], left: Int) -> Bool {
+  opaque
+
+  count = decimal_with_commas(left) + if left == 1 { " crossing" } else { " crossings" }
+  heading = "Hint: the shortest delivery from here takes " + count + ". Type this next:"
+  any words: [Text] {
+    reply == heading + "\n    " + words.join(" ")
+      and words.size == route.size
+      and every step, to in route { command.is_word_for(words[step], to, legend) }
   }
 }
 
@@ -430,7 +454,7 @@ spec fn says_to_undo(reply: [u8], count: Int) -> Bool {
 }
 
 fn Game.hint(self, length: HintLength?) -> Text {
-  claim if length is none { is_true_hint(result, @trip) }
+  claim is_true_hint(result, @trip, length)
 
   match @puzzle.guide.hint(@trip.parcel) {
     :delivered => "The gift has already been delivered."
@@ -450,6 +474,8 @@ fn advice_to_cross(to: Str, left: Size) -> Text {
 }
 
 fn advice_to_follow(legend: Legend, route: [Country], left: Size) -> Text {
+  claim says_to_follow(result, legend, route, left)
+
   line = route.map(to => command.word_for(to, legend)).join(" ")
   "Hint: the shortest delivery from here takes {crossings(left)}. Type this next:\n    {line}"
 }
