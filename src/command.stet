@@ -120,6 +120,15 @@ fn route(words: [Str], legend: Legend) -> List<Country> {
 
 // A command word wins, then a whole name, and then a start that only one name has.
 fn country(word: Str, legend: Legend) -> Country {
+  // A whole name that isn't a command means that country, whatever the others are called.
+  claim every named: Country {
+    if Int(named) < legend.countries.size
+        and keyword(word) is none
+        and word == legend.country_name(named).lower_ascii() {
+      succeeds and result == named
+    }
+  }
+
   if keyword(word) is not none {
     fail Misread { message: "\"{word}\" is a command. Start a new line for it." }
   }
@@ -127,11 +136,30 @@ fn country(word: Str, legend: Legend) -> Country {
   matches = all_countries[..legend.countries.size].filter(
     country => legend.country(country).first_bytes(word.size).bytes.equals_no_case_ascii(word)
   )
+  prove every named: Country {
+    if Int(named) < legend.countries.size and word == legend.country_name(named).lower_ascii() {
+      matches.has(named)
+    }
+  }
+
+  prove every other in matches {
+    Int(other) < legend.countries.size
+      and legend.country_name(other).lower_ascii().starts_with(word.lower_ascii())
+  }
+
+  prove every other in matches { Int(matches[0]) <= Int(other) }
   first = matches.first() else fail Misread {
     message: "No country or command is called \"{printf.replace_control_chars(word)}\". Try \"help\".",
   }
 
   // In the alphabet, a whole name comes before the longer ones that start with it.
+  proof less_past(legend.country_name(first).lower_ascii(), word.lower_ascii(), word.size)
+  prove every named: Country {
+    if Int(named) < legend.countries.size and word == legend.country_name(named).lower_ascii() {
+      first == named
+    }
+  }
+
   if matches.size == 1 or legend.country(first).size == word.size { return first }
 
   names = matches.map(country => legend.country(country)).join(" or ")
@@ -153,4 +181,13 @@ pub fn word_for(wanted: Country, legend: Legend) -> Text {
   initial = name.first_bytes(1)
   meant = country(initial, legend) catch _ { return name }
   if meant == wanted { initial } else { name }
+}
+
+// Typing a country's word goes to that country. No country's whole name is a command.
+pub fn word_goes_there(wanted: Country, legend: Legend) -> Bool {
+  require Int(wanted) < legend.countries.size, not is_keyword(legend.country(wanted))
+  claim result
+
+  meant = country(word_for(wanted, legend), legend) catch _ { return false }
+  meant == wanted
 }
