@@ -500,6 +500,8 @@ fn Game.undos_to_recover(self) -> Int {
   var too_few = 0, enough = @trip.length()
   while enough - too_few > 1 {
     invariant every limit: Int { not @trip.could_deliver(length - too_few, limit) }
+
+    // Undoing `enough` crossings leaves a delivery.
     invariant any limit: Size { @trip.could_deliver(length - enough, limit) }
 
     count = (too_few + enough) / 2

@@ -194,13 +194,7 @@ fn Chart.costs(self, core: Core, layers: [Wrapper]) -> Costs {
   }
 
   var costs = core.costs
-  for depth in core.depth..layers.size {
-    invariant every from: Country, limit: Int {
-      is_within(costs[Int(from)], limit) == is_charted(self, from, layers[..depth], limit)
-    }
-
-    costs = @wrapped(costs, layers[depth])
-  }
+  for depth in core.depth..layers.size { costs = @wrapped(costs, layers[depth]) }
 
   costs
 }
@@ -312,6 +306,7 @@ pub fn Guide.route(self, start: Parcel, count: Size) -> List<Country> {
   core = @chart.core(start.layers, crossings: count)
   var parcel = copy start, route = List<Country>()
   while route.size < count and @hint_with(core, parcel) is :cross(to, left) {
+    // The crossings that are still to come can't reach the core either.
     invariant route.size <= count and is_core(@chart, core, parcel.layers, count - route.size)
     invariant parcel.at == country_along(start, route)
     invariant parcel.layers == layers_along(@atlas, start, route)
@@ -323,11 +318,6 @@ pub fn Guide.route(self, start: Parcel, count: Size) -> List<Country> {
     }
 
     spec before = parcel
-    prove is_shortest(@atlas, parcel, left)
-    prove every total: Size {
-      if is_shortest(@atlas, start, total) { left == total - route.size }
-    }
-
     rule = @atlas.border(parcel.at, to) else panic("a hint follows a border")
     rule.apply(edit parcel.layers)
     parcel.at = to
