@@ -23,10 +23,19 @@ borders, `surprise` makes up a puzzle, and `help` has the rest. In the first puz
     Delivered, bare, in 3 crossings! Nobody could do it in fewer.
     Type "next" for another parcel.
 
+`hint N`, or `h N`, gives the next N crossings, from 1 to 50, or all of them if fewer are left. They
+are the ones that plain hints would give in turn. At the start of the first puzzle, `hint 2` prints:
+
+    Hint: the shortest delivery from here takes 3 crossings. Type this next:
+        b c
+
+In a loaded puzzle, a country whose initial is shared or is a command is given by its whole name, so
+that the line can still be typed. For the pie below, it's `marsh f mill`.
+
 Hints don't search through parcels, so they need no limit on depth, and finding the next crossing
-takes time in step with the number of layers. src/guide.stet explains how, and src/guide_proof.stet
-why it's right. Finding how far to undo repeats that work for a few earlier stops: about 20 of them
-after a million crossings.
+takes time in step with the number of layers. Finding the next 50 takes about twice as long.
+src/guide.stet explains how, and src/guide_proof.stet why it's right. Finding how far to undo repeats
+that work for a few earlier stops: about 20 of them after a million crossings.
 
 ## Puzzles of your own
 A puzzle file has lines like these, in any order:
@@ -68,14 +77,19 @@ For any map and any layers:
 For every command, once its line has been read (`Game.respond` in src/game.stet):
 - A trip begins at its puzzle's start. `play`, `next` and `surprise` begin the right puzzle afresh.
   A surprise that the game picks has a number from 1 to 99,999.
-- A route is followed up to its first refusal, which changes nothing. Nor does a hint or any other
-  question, undoing more crossings than were made, or an unknown puzzle number.
+- A route is followed up to its first refusal, which changes nothing. Nor does a hint of any
+  length, any other question, undoing more crossings than were made, or an unknown puzzle number.
 - `undo N` gives back exactly the parcel of N crossings ago, and `restart` the one that was posted.
 - A hint names a crossing that's allowed and begins a shortest delivery, and gives its length. A tie
   goes to the neighbor that's first in the alphabet, ignoring case. After you follow it, the next
   hint's count is one less, down to the delivery.
-- A hint says that no delivery exists just when none does (in fewer than 2^63 crossings). Its
-  `undo N` leads to a stop that has one, and no later stop does (in up to 2^56 crossings).
+- `hint N` gives that same length, and the next N crossings, or all that are left. Each is the one
+  that a plain hint has to name at its stop, so a longer hint begins with those of a shorter one.
+  Each is written as its country's initial or whole name, and that word is read back as that
+  country, given that no country has a command's name. Which of the two is used is only tested.
+- A hint of any length says that no delivery exists just when none does (in fewer than 2^63
+  crossings). Its `undo N` leads to a stop that has one, and no later stop does (in up to 2^56
+  crossings).
 - The parcel's own layers are drawn, from the outside in: all of them for `layers`, and otherwise
   the outermost 24 and a count of the rest. That's so for `look`, for each stop on a route in turn,
   and after an undo, a restart or a new puzzle. These proofs ignore spaces and line breaks.
@@ -94,6 +108,9 @@ For puzzle files, once a line has been split into its parts (src/draft.stet):
 ## What's only tested or checked
 - Tested: turning a whole line into a command, the reason given when it can't be read, passing every
   command on to the game once, and the exit codes 0, 1 and 2.
+- Tested: that typing a long hint's whole line does just what following plain hints does, in
+  numbered puzzles, surprises and random files. The built program gives `hint 50` for a million
+  layers and 100 borders (test/long_hint.sh).
 - Tested: the rest of each reply, such as the list of exits, the reason for a refusal, a puzzle's
   stated length and the congratulations. `map` is proved to be given the parcel's map and country,
   but drawing them is only tested. A model player, who knows only the printed map, checks those
