@@ -66,8 +66,10 @@ case, and are shown as first spelled. A country can't have a command's name, suc
   loaded. `export FILE` writes it to a new file, and refuses a name that's taken.
 
 ## What's proved
+Where a rule says that no delivery exists, the proof covers routes of up to 2^56 crossings.
+
 For any map and any layers:
-- A map has just the borders that were listed for it, and a puzzle the map and parcel that it's given.
+- A map has just the borders that were listed for it. A puzzle keeps the map and parcel it's made from.
 - A border looks at and changes only the outermost layer, so wrappers come off in reverse order.
 - Until the gift is delivered, a crossing is allowed just when there's a border that admits the
   parcel. A gift counts as delivered just when it's at its address with no layers.
@@ -77,32 +79,33 @@ For any map and any layers:
 For every command, once its line has been read (`Game.respond` in src/game.stet):
 - A trip begins at its puzzle's start. `play`, `next` and `surprise` begin the right puzzle afresh.
   A surprise that the game picks has a number from 1 to 99,999.
-- A route is followed up to its first refusal, which changes nothing. Nor does a hint of any
-  length, any other question, undoing more crossings than were made, or an unknown puzzle number.
+- A route is followed up to its first refused crossing, and no further.
+- These leave your game as it was: a refused crossing, a hint of any length, any other question,
+  undoing more crossings than were made, an unknown puzzle number, a refused load and any export.
 - `undo N` gives back exactly the parcel of N crossings ago, and `restart` the one that was posted.
 - A hint names a crossing that's allowed and begins a shortest delivery, and gives its length. A tie
   goes to the neighbor that's first in the alphabet, ignoring case. After you follow it, the next
   hint's count is one less, down to the delivery.
 - `hint N` gives that same length, and the next N crossings, or all that are left. Each is the one
   that a plain hint has to name at its stop, so a longer hint begins with those of a shorter one.
-  Each is written as its country's initial or whole name, and that word is read back as that
-  country, given that no country has a command's name. Which of the two is used is only tested.
-- A hint of any length says that no delivery exists just when none does (in fewer than 2^63
-  crossings). Its `undo N` leads to a stop that has one, and no later stop does (in up to 2^56
-  crossings).
+  Each is written as its country's initial or whole name. That the hint uses the right one of the
+  two, so that typing it takes you there, is only tested.
+- A hint of any length says that no delivery exists just when none does. The `undo N` that it then
+  suggests goes back to the last stop that had one.
 - The parcel's own layers are drawn, from the outside in: all of them for `layers`, and otherwise
   the outermost 24 and a count of the rest. That's so for `look`, for each stop on a route in turn,
   and after an undo, a restart or a new puzzle. These proofs ignore spaces and line breaks.
-- `load` starts afresh the puzzle that was made from that file's bytes, and draws its parcel. A
-  refused load, or any export, leaves the game as it was. An export is given the puzzle as it began.
+- A load that's accepted starts the puzzle that was made from that file, and draws its parcel.
+- An export is made from the puzzle as it began, however far you've played. Its text is only tested.
 - The game is given the command that was just read, and its reply is printed.
 
 For puzzle files, once a line has been split into its parts (src/draft.stet):
 - An accepted `from`, `to`, `layers` or border line is taken in as it's written, with its names in
   any case and its layers from the outside in. Nothing that an earlier line gave is changed or lost.
 - The puzzle has the start, address, layers and borders that were taken in, and no other borders.
-- That map and parcel are refused as already delivered just when they are, and as impossible just
-  when no bare delivery exists (in fewer than 2^63 crossings). Otherwise they're accepted.
+- If every line is accepted and nothing is missing, the puzzle is refused only when the gift is
+  already delivered or no bare delivery exists, and always then. That every good line is accepted is
+  only tested.
 - The program's only way to write a file is `io.save_new`, which needs the name to be free.
 
 ## What's only tested or checked
