@@ -27,3 +27,34 @@ For the owner to decide:
 README.md called it proved that each word of a long hint is read back as its country. In a scratch
 copy whose long hints always used initials, and so gave `m f m`, `stet prove` still passed. The
 committed program gets this right, but only tests tie the printed hint to words that can be typed.
+
+## 2027-01-07, at 790b72c
+**One bug found,** which takes a wrong file name and a very large file.
+
+1. **Loading a file that's larger than the memory crashes the program, and loses the game.**
+   - Input, with 24 GB of memory: `truncate -s 32G disk.img`, and then the lines `b`,
+     `load disk.img` and `hint`. A player could name a disk image or a video by mistake.
+   - Right answer: `Can't load disk.img: REASON.`, and then the hint to go to Cruet. The file is no
+     puzzle, and a refused load leaves the game as it was (NOTES.md, rule 10). The same kind of file
+     at 1 GB is refused for its line 1, and the game goes on.
+   - What it did: it printed `stopped: Memory`, `The program ran out of memory.` and a stack trace,
+     and exited at once with 102, which isn't among the codes in NOTES.md. `--load disk.img` does the
+     same, where it should exit with 2. So does `load` on a 64 GB file with a short, faulty line 1.
+
+What else was tried, on the built program, where the last review hadn't looked:
+- A real terminal: Ctrl-D within a line, arrow keys, a stop and a resume, non-blocking input and
+  output, and two idle minutes. Closed, full and broken streams, and 20 odd command lines.
+- Paths with `-`, commas, NUL, a final slash, or `..` after a link, and `--load` from a pipe.
+- 200 loads of a file that was being replaced, 40 kills around an export, and 30 races of eight
+  exports to one name. Each load and each export was whole, and each race had one winner.
+- The eight puzzles and 500 surprises with numbers up to 2^63, each exported, loaded and played to
+  the end beside its original. Every reply was the same.
+- Stories in Russian, Chinese and Hebrew, and titles and stories that look like other lines.
+- A search of 90 million maps for a count near 2^56, this time also among the counts that are worked
+  out on the way to a hint. None reached 2^26.
+
+For the owner to decide:
+- **A story is wrapped by its bytes, and only at spaces.** So a Russian one wraps at about 41
+  columns and not 78, and a Chinese one isn't wrapped at all. No text is lost.
+- **One count has no comma:** `Delivered, bare, in 1,203 crossings! It can be done in 1201.` And
+  `undo 1,000` is refused, though that's how the game writes the number.
