@@ -305,6 +305,18 @@ test "a refused load says why, and leaves the game as it was" {
   expect game == before
 }
 
+test "a file of over 50,000,000 bytes is too large whatever it holds, unless it can't be read" {
+  var game = started(2)
+  _ = game.say("c a c")
+  before = game
+  text = each(errand, "no puzzle") + "\n#"
+  expect game.load_text(text + " ".repeat(50_000_001 - text.size))
+    == "Can't load mine.txt: it's too large."
+  Fs.denied.push("mine.txt")
+  expect game.say("load mine.txt") == "Can't load mine.txt: it can't be read."
+  expect game == before
+}
+
 test "the puzzle file that help shows can be loaded" {
   var game = started(1)
   example = game.say("help").split_text("\n\n").first_where(part => part.contains("title:"))
