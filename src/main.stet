@@ -6,7 +6,10 @@ import ./game { Game }
 import ./mailbag
 
 // No existing file is ever changed, since the only call that writes needs the name to be free.
-claim never uses files except [files.read, io.save_new]
+claim never uses files except [io.stat, io.read, io.stdin, io.Reader.read_line, io.save_new]
+
+// No file can fill the memory, since the only call that reads one by its name stops at the limit.
+claim before io.read(_, max_bytes) { max_bytes <= 50_000_000 }
 
 // A route puzzle: deliver a gift with no wrappers left. Type "help" once it has started.
 data Options {

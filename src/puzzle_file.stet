@@ -19,6 +19,9 @@ pub fn load(file: Str) -> Puzzle fails Fault {
     }
   }
 
+  // Its export, with the last line's end, is small enough to be loaded in turn.
+  claim if succeeds { encode(result).size + 1 <= 50_000_000 }
+
   contents = read_file(path(file)) catch _ { fail Fault { reason: "it can't be read" } }
   decode(contents)
 }
