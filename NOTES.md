@@ -24,6 +24,8 @@
 10. A refused load, or any export, leaves my game as it was, and no existing file is ever changed.
 11. Asking for a hint of any length leaves my game as it was.
 12. From the same stop, a longer hint begins with the crossings of a shorter one.
+13. However large the file that I name, `load` starts its puzzle or says why not.
+14. Every export can be loaded again.
 
 ## Other rules
 - Borders go one way. A swap admits only the wrapper that it names, and so it refuses a bare gift.
@@ -54,7 +56,9 @@
 - `load` and `export` are command words, so no country can have those names.
 - A line with several faults is refused for its leftmost.
 - FILE may be any path, and `~` in it isn't expanded. A pipe can be loaded, but a folder or a device
-  "can't be read". To `export`, a folder or a link "already exists", even a link that leads nowhere.
+  "can't be read", whatever its size. To `export`, a folder or a link "already exists", even a link
+  that leads nowhere.
+- An export's size is that of the file that `export FILE` writes, with its last line's end.
 - The game exits with 0 at `quit` or the end of its input, 1 if the input can't be read, 2 for a
   wrong command line or a refused `--load`, 101 if its output can't be written, and 141 if its output
   pipe is closed.

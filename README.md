@@ -58,10 +58,13 @@ case, and are shown as first spelled. A country can't have a command's name, suc
 
 - `load FILE` checks the puzzle and starts it. FILE is the rest of the line. To go to a country,
   type its whole name, or a start that only it has. Command words always win, so `m` is still `map`.
-- A refused load leaves your game as it was, and says why: the file can't be read, a line is faulty
-  (it names the first), `title`, `from` or `to` is missing, the gift is already delivered, or no
-  bare delivery exists. With `--load`, that goes to standard error, and the exit code is 2.
-  `--load` can't accompany a puzzle number.
+- A refused load leaves your game as it was, and gives the first of these reasons that applies: the
+  file can't be read, it's too large, a line is faulty (it names the first), `title`, `from` or `to`
+  is missing, the gift is already delivered, or no bare delivery exists. With `--load`, that goes to
+  standard error, and the exit code is 2. `--load` can't accompany a puzzle number.
+- Too large means more than 50,000,000 bytes, whatever they hold. A pipe is refused as soon as it
+  has given more than that. If no other reason applies, a puzzle whose export would be too large is
+  refused in the same words, so that every export can be loaded again.
 - `export` prints the current puzzle as it began, in that form, whether it's numbered, a surprise or
   loaded. `export FILE` writes it to a new file, and refuses a name that's taken.
 
@@ -108,6 +111,11 @@ For puzzle files, once a line has been split into its parts (src/draft.stet):
   only tested.
 - The program's only way to write a file is `io.save_new`, which needs the name to be free.
 
+For the size of a file:
+- The program's only way to read a file by its name is `io.read`, with a limit of 50,000,000 bytes
+  at most. That a file within the limit then fits in memory is only tested.
+- A loaded puzzle's export is within that limit too, which is checked on every load.
+
 ## What's only tested or checked
 - Tested: turning a whole line into a command, the reason given when it can't be read, passing every
   command on to the game once, and the exit codes 0, 1 and 2.
@@ -124,6 +132,8 @@ For puzzle files, once a line has been split into its parts (src/draft.stet):
 - Tested: the text of an export, that loading it gives the same map, parcel and hints, that an
   existing file is left alone even when two games export at once, and `--load`. The built program
   loads and exports a million layers (test/files.sh).
+- Tested: that a file, a pipe or an export is too large from 50,000,001 bytes and no sooner, and
+  where that comes among the reasons. The built program refuses a 32 GB file (test/huge.py).
 - Tested: that random surprises vary, and that a surprise has seven countries and is the same from
   one build to the next. 200 numbers are compared with what they've always given (test/surprises.py).
 - Tested: that working out hints and making up a puzzle come to an end. Hints are also compared with

@@ -9,6 +9,8 @@ import ./view
 // Some Windows editors begin a file with this.
 const byte_order_mark = "\u{feff}"
 
+const max_file_size = 50_000_000
+
 const blanks = ascii_set(" \t")
 
 pub fn load(file: Str) -> Puzzle fails Fault {
@@ -22,22 +24,31 @@ pub fn load(file: Str) -> Puzzle fails Fault {
   // Its export, with the last line's end, is small enough to be loaded in turn.
   claim if succeeds { encode(result).size + 1 <= 50_000_000 }
 
-  contents = read_file(path(file)) catch _ { fail Fault { reason: "it can't be read" } }
-  decode(contents)
+  too_large = Fault { reason: "it's too large" }
+  contents = read_file(path(file)) catch e {
+    fail if e.reason is :too_large { too_large } else { Fault { reason: "it can't be read" } }
+  }
+
+  // An export can be a few bytes longer than its source, which may leave out spaces or a line end.
+  puzzle = decode(contents)
+  if file_text(puzzle).size > max_file_size { fail too_large }
+  puzzle
 }
 
-// A device such as /dev/zero may never end, and would fill the memory and lose the game.
+// A device such as a terminal may never end, and would keep the game waiting.
 fn read_file(source: Path) -> List<u8> fails io.Error {
   if io.stat(source)?.kind is some(:char_device | :block_device) {
     fail io.error(source, :not_file)
   }
 
-  io.read(source)
+  io.read(source, max_bytes: max_file_size)
 }
 
 pub fn save_new(file: Str, puzzle: Puzzle) fails io.Error {
-  io.save_new(path(file), "{encode(puzzle)}\n")
+  io.save_new(path(file), file_text(puzzle))
 }
+
+fn file_text(puzzle: Puzzle) -> Text { "{encode(puzzle)}\n" }
 
 // The player types the name, and may mean any file of theirs.
 fn path(file: Str) -> Path { system.any_path(file) }
