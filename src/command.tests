@@ -58,6 +58,18 @@ test "a file's name is the rest of the line, trimmed, with its case kept" {
   expect parse(concat(["load ", latin]), stock.legend) == :load(system.decode_file_name(latin))
 }
 
+test "a comma straight after load or export refuses the line" {
+  expect complaint(each("export, copy.txt", "export,copy.txt", "export,", " EXPORT,"))
+    == "Put a space after \"export\", not a comma."
+  expect complaint(each("load,pie.txt", ",Load, pie.txt", "load,"))
+    == "Put a space after \"load\", not a comma."
+}
+
+test "after a space, commas are part of a file's name" {
+  expect typed("export ,c") == :export(",c")
+  expect typed("load , a,b.txt,") == :load(", a,b.txt,")
+}
+
 test "lines that make no sense are refused whole" {
   line = each(
     "b atlantis",
