@@ -70,6 +70,21 @@ test "after a space, commas are part of a file's name" {
   expect typed("load , a,b.txt,") == :load(", a,b.txt,")
 }
 
+test "a file is named by all that follows the command and a space, and in no other way" (
+  seed: u32,
+) {
+  var rng = random.new(seed)
+  for _ in 0..100 {
+    (word, before) = (["load", "Export"][rng.below(2)], ["", " ", ", "][rng.below(3)])
+    after =
+      List.filled_by(rng.below(5), _ => [" ", "\t", ",", ";", "A", "é"][rng.below(6)]).join("")
+    order: Command? = typed("{before}{word}{after}") catch _ { none }
+    named: Text? = if order is some(:load(file) | :export(some(file))) { file } else { none }
+    is_named = after.get(0) is some(' ' | '\t') and not after.is_blank()
+    expect named == if is_named { after.trim() } else { none }
+  }
+}
+
 test "lines that make no sense are refused whole" {
   line = each(
     "b atlantis",
