@@ -58,6 +58,8 @@ case, and are shown as first spelled. A country can't have a command's name, suc
 
 - `load FILE` checks the puzzle and starts it. FILE is the rest of the line. To go to a country,
   type its whole name, or a start that only it has. Command words always win, so `m` is still `map`.
+- A comma straight after `load` or `export` refuses the line. After a space, commas are part of
+  FILE, so `export ,c` writes `,c`.
 - A refused load leaves your game as it was, and gives the first of these reasons that applies: the
   file can't be read, it's too large, a line is faulty (it names the first), `title`, `from` or `to`
   is missing, the gift is already delivered, or no bare delivery exists. With `--load`, that goes to

@@ -61,8 +61,12 @@ pub fn parse(line: [u8], legend: Legend) -> Command {
 
 // The rest of the line, byte for byte, so that it names the right file even if it isn't UTF-8.
 fn file_after(first: Str, line: [u8]) -> Text? {
-  rest = line[line.skip(0, separators) + first.size..].trim()
-  if rest.is_empty() { none } else { system.decode_file_name(rest) }
+  rest = line[line.skip(0, separators) + first.size..]
+  if rest.starts_with(",") {
+    fail Misread { message: "Put a space after \"{first}\", not a comma." }
+  }
+
+  if rest.trim().is_empty() { none } else { system.decode_file_name(rest.trim()) }
 }
 
 // A word that begins a command. It's either the whole command, or other words may follow it.
