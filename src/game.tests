@@ -235,6 +235,23 @@ test "a loaded puzzle is introduced like any other, in the alphabet's order what
   follow_hints(edit game)
 }
 
+// The reason why `go` alone is refused.
+fn Game.go_where(self) -> Text {
+  _ = command.parse("go", @legend()) catch e { return e.message }
+  panic("it names no country")
+}
+
+test "the example for go is a loaded puzzle's first country, and otherwise Bobbin" {
+  var game = started(1)
+  built_in = game.say("export")
+  _ = game.load_text(errand)
+  expect game.go_where() == `Go where? Name a country, as in "go deWitt".`
+  _ = game.load_text(built_in)
+  expect game.go_where() == `Go where? Name a country, as in "go Ambry".`
+  _ = game.say(each("play 1", "next"))
+  expect game.go_where() == `Go where? Name a country, as in "go Bobbin".`
+}
+
 test "a long hint spells out the countries that their initials wouldn't name" {
   var game = started(1)
   _ = game.load_text(errand)
