@@ -235,21 +235,34 @@ test "a loaded puzzle is introduced like any other, in the alphabet's order what
   follow_hints(edit game)
 }
 
-// The reason why `go` alone is refused.
-fn Game.go_where(self) -> Text {
-  _ = command.parse("go", @legend()) catch e { return e.message }
-  panic("it names no country")
+// What the player is told, or none if the line can be read.
+fn Game.complaint(self, line: Str) -> Text? {
+  _ = command.parse(line, @legend()) catch e { return e.message }
+  none
 }
 
 test "the example for go is a loaded puzzle's first country, and otherwise Bobbin" {
   var game = started(1)
   built_in = game.say("export")
   _ = game.load_text(errand)
-  expect game.go_where() == `Go where? Name a country, as in "go deWitt".`
+  expect game.complaint("go") == `Go where? Name a country, as in "go deWitt".`
   _ = game.load_text(built_in)
-  expect game.go_where() == `Go where? Name a country, as in "go Ambry".`
+  expect game.complaint("go") == `Go where? Name a country, as in "go Ambry".`
   _ = game.say(each("play 1", "next"))
-  expect game.go_where() == `Go where? Name a country, as in "go Bobbin".`
+  expect game.complaint("go") == `Go where? Name a country, as in "go Bobbin".`
+}
+
+test "every example that a complaint gives can be typed, in any puzzle" (seed: u32) {
+  var rng = random.new(seed), game = started(rng.between(1, mailbag.puzzles.size))
+  for _ in 0..5 {
+    for line in ["go", "hint x", "undo x", "play", "surprise x", "load", "atlantis"] {
+      complaint = game.complaint(line) else panic("it can't be read")
+      example = complaint.split('"').list().reversed()[1]
+      expect game.complaint(example) is none
+    }
+
+    _ = game.load_text(Plan(edit rng).careless_text(edit rng))
+  }
 }
 
 test "a long hint spells out the countries that their initials wouldn't name" {
