@@ -36,6 +36,8 @@
 - Names and commands may be in any case. A command word always wins, then a country's whole name,
   then a start that only one name has. A shared start refuses the line, and lists every match.
 - In a loaded puzzle only its own countries can be named. In any other, all ten built-in ones can.
+- `go` alone gives an example: a loaded puzzle's first country in the alphabet, spelled as on its
+  map, and Bobbin in any other puzzle.
 - A stop shows the outermost 24 layers and counts the rest. `layers` shows them all.
 - Undoing more crossings than were made is refused. Undone crossings don't count toward the total,
   and hints are free.

@@ -10,8 +10,11 @@ pub const all_countries: [Country; country_count] = [0, 1, 2, 3, 4, 5, 6, 7, 8, 
 
 // What a puzzle's countries and wrappers are called. The countries are in the order of the
 // alphabet, so going through them by number gives that order to maps, exits and hints.
-pub data Legend { countries: List<Text>, wrappers: List<Text> }
-  where countries.size <= country_count, wrappers.size <= wrapper_count, is_alphabetical(countries)
+pub data Legend {
+  countries: List<Text>,
+  wrappers: List<Text>,
+  example: Country = 0,  // the one that's named to show how to type a country
+} where countries.size <= country_count, wrappers.size <= wrapper_count, is_alphabetical(countries)
 
 fn is_alphabetical(names: [Text]) -> Bool {
   every later, name in names {

@@ -116,7 +116,8 @@ fn hint_length(words: [Str]) -> HintLength {
 
 fn route(words: [Str], legend: Legend) -> List<Country> {
   if words.is_empty() {
-    fail Misread { message: "Go where? Name a country, as in \"go Bobbin\"." }
+    example = legend.country(legend.example)
+    fail Misread { message: "Go where? Name a country, as in \"go {example}\"." }
   }
 
   words.map(word => country(word, legend))

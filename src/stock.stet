@@ -9,6 +9,7 @@ pub const legend = Legend {
     "Wimple",
   ],
   wrappers: ["oilcloth", "burlap", "paper", "felt"],
+  example: bobbin,
 }
 
 pub const ambry: Country = 0
