@@ -122,6 +122,21 @@ test "a whole number that's too large is called too large" {
   expect complaint("surprise 9223372036854775808") == "That number is too large."
 }
 
+test "a number may have commas just where a count does" {
+  expect typed(each("undo 1,000", "u +1,000", ",UNDO,1,000, \r")) == :undo(1000)
+  expect typed("play 12,345,678") == :play(12_345_678)
+  expect typed("surprise 9,223,372,036,854,775,807") == :surprise(Int.max_value())
+  expect complaint("surprise 9,223,372,036,854,775,808") == "That number is too large."
+  for rest in ["1,00", "1, 000", "1 ,000", "1,,000", "1000,000", "0,001", "01,000", "+,100"] {
+    expect complaint("undo {rest}") == "That takes one whole number from 1 up, as in \"undo 3\"."
+  }
+}
+
+test "any other comma counts as a space" {
+  expect typed("hint 2,") == :hint(2) and typed("hint ,") == :hint(none)
+  expect typed("undo,100") == :undo(100) and typed("map,") == :map
+}
+
 const command_words: List<Text> = [
   "hint", "h", "undo", "u", "restart", "look", "layers", "l", "map", "m", "list", "play", "next",
   "n", "surprise", "go", "load", "export", "help", "?", "quit", "exit", "q",

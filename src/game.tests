@@ -265,6 +265,34 @@ test "every example that a complaint gives can be typed, in any puzzle" (seed: u
   }
 }
 
+// Its parcel has that many layers, and one comes off at each crossing from Ash to Ash.
+fn Game.load_onion(edit self, layers: Size) -> Text {
+  @load_text("""
+    title: An Onion
+    from: Ash
+    to: Ash
+    layers: {"skin ".repeat(layers)}
+    Ash -> Ash takes off skin
+    Ash -> Elm waves it through
+    Elm -> Ash waves it through
+    """)
+}
+
+test "a long delivery's counts have commas, and can be typed back" {
+  var game = started(1)
+  _ = game.load_onion(1201)
+  expect game.say("e a " + "a ".repeat(1201))
+    .contains("Delivered, bare, in 1,203 crossings! It can be done in 1,201.\n")
+  expect game.say("undo 1,000").starts_with("Took back 1,000 crossings.\n")
+}
+
+test "a surprise's heading and the undo that a hint suggests have no commas" {
+  var game = started(2)
+  _ = game.say("c a ".repeat(501))
+  expect game.say("hint").contains("Type \"undo 1000\" to go back")
+  expect game.say("surprise 1,000").starts_with("== Surprise 1000: ")
+}
+
 test "a long hint spells out the countries that their initials wouldn't name" {
   var game = started(1)
   _ = game.load_text(errand)
