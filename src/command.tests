@@ -132,6 +132,28 @@ test "a number may have commas just where a count does" {
   }
 }
 
+test "any count can be typed as the game writes it, after any command" (count: Size, shift: u8) {
+  value = count >> (Int(shift) % 56)
+  for word in command_words.filter(word => word != "load" and word != "export") {
+    plain: Command? = typed("{word} {value}") catch _ { none }
+    written: Command? = typed("{word} {value.with_commas()}") catch _ { none }
+    expect written == plain
+  }
+}
+
+test "digits with commas among them are a number only if the game would write it so" (seed: u32) {
+  var rng = random.new(seed)
+  for _ in 0..100 {
+    groups = List.filled_by(rng.between(2, 4), _ => {
+      List.filled_by([1, 2, 3, 3, 3, 4][rng.below(6)], _ => "{rng.below(3)}").join("")
+    })
+
+    value = groups.join("").to_int() else panic("they're digits")
+    order: Command? = typed("play {groups.join(",")}") catch _ { none }
+    expect order == if groups.join(",") == value.with_commas() { :play(value) } else { none }
+  }
+}
+
 test "any other comma counts as a space" {
   expect typed("hint 2,") == :hint(2) and typed("hint ,") == :hint(none)
   expect typed("undo,100") == :undo(100) and typed("map,") == :map

@@ -286,6 +286,30 @@ test "a long delivery's counts have commas, and can be typed back" {
   expect game.say("undo 1,000").starts_with("Took back 1,000 crossings.\n")
 }
 
+test "every count in a long game has its commas" (seed: u32) {
+  var rng = random.new(seed), game = started(1)
+  layers = rng.between(1030, 1200)
+  var replies = game.load_onion(layers)
+  for line in [
+    "hint",
+    "hint 5",
+    "layers",
+    "e a ".repeat(rng.between(1, 9)),
+    "a ".repeat(layers),
+    "look",
+    "undo 9999",
+    "undo {layers}",
+    "restart",
+  ] {
+    replies.add(" {game.say(line)}")
+  }
+
+  for word in replies.words() {
+    numeral = word.trim_chars(ascii_set(".,!("))
+    if numeral.replace(",", "").to_int() is some(count) { expect numeral == count.with_commas() }
+  }
+}
+
 test "a surprise's heading and the undo that a hint suggests have no commas" {
   var game = started(2)
   _ = game.say("c a ".repeat(501))

@@ -33,7 +33,8 @@ pub fn Player.new(page: Str) -> Player {
   Player {
     borders: read_borders(page),
     address: between(page, "its address is ", "."),
-    par: between(page, "It can be done in ", " ").to_int() else panic("a count follows"),
+    par: between(page, "It can be done in ", " ").replace(",", "").to_int()
+      else panic("a count follows"),
     stops: [Stop { at, outside_in }],
   }
 }
@@ -69,7 +70,10 @@ fn Player.stop_beyond(self, border: Border) -> Stop? {
 fn Player.drawing(self, shown: Size) -> Text {
   layers = @now().outside_in
   var text = layers.first_items(shown).map(name => "{name} > ").join("")
-  if layers.size > shown { text.add("...{layers.size - shown} more... > ") }
+  if layers.size > shown {
+    text.add("...{(layers.size - shown).with_commas()} more... > ")
+  }
+
   "{text}GIFT ({if layers.is_empty() { "bare" } else { layers.size.with_noun("layer") }})"
 }
 
@@ -78,10 +82,10 @@ fn Player.outlook(self) -> Text {
     verdict = if @crossings() == @par {
       "Nobody could do it in fewer."
     } else {
-      "It can be done in {@par}."
+      "It can be done in {@par.with_commas()}."
     }
 
-    return "Delivered, bare, in {@crossings()} crossings! {verdict} Type \"next\" for another parcel."
+    return "Delivered, bare, in {@crossings().with_commas()} crossings! {verdict} Type \"next\" for another parcel."
   }
 
   if @exits().is_empty() { return "No border leads out of {@now().at}. Try \"undo\"." }
