@@ -26,6 +26,7 @@
 12. From the same stop, a longer hint begins with the crossings of a shorter one.
 13. However large the file that I name, `load` starts its puzzle or says why not.
 14. Every export can be loaded again.
+15. Wherever I may type a number, I may type it as the game writes a count.
 
 ## Other rules
 - Borders go one way. A swap admits only the wrapper that it names, and so it refuses a bare gift.
@@ -45,6 +46,10 @@
   exits are in that order too, and it ignores case.
 - `hint N` gives the crossings that plain hints would give one after another, on a line that's never
   wrapped. Its N may have a plus sign or leading zeros, as that of `undo` may.
+- A number with commas may have a plus sign, but no leading zero: `+1,000` is read, and `01,000`
+  isn't.
+- Counts are written with commas. A surprise's heading, the `undo N` that a hint suggests and the
+  number of a faulty line have none.
 - A surprise has seven countries and takes 12 to 30 crossings. `surprise N` always gives the same
   puzzle for the same N, in every build. `next` gives a random one after the last puzzle, a
   surprise or a loaded puzzle.

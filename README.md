@@ -32,6 +32,9 @@ are the ones that plain hints would give in turn. At the start of the first puzz
 In a loaded puzzle, a country whose initial is shared or is a command is given by its whole name, so
 that the line can still be typed. For the pie below, it's `marsh f mill`.
 
+A number after `undo`, `hint`, `play` or `surprise` may have commas just where the game would put
+them in a count, so `undo 1,000` is read and `undo 1,00` is refused.
+
 Hints don't search through parcels, so they need no limit on depth, and finding the next crossing
 takes time in step with the number of layers. Finding the next 50 takes about twice as long.
 src/guide.stet explains how, and src/guide_proof.stet why it's right. Finding how far to undo repeats
@@ -121,6 +124,8 @@ For the size of a file:
 ## What's only tested or checked
 - Tested: turning a whole line into a command, the reason given when it can't be read, passing every
   command on to the game once, and the exit codes 0, 1 and 2.
+- Tested: that counts are written with commas and can be typed that way, and that the example in
+  each complaint can be typed, in random puzzles.
 - Tested: that typing a long hint's whole line does just what following plain hints does, in
   numbered puzzles, surprises and random files. The built program gives `hint 50` for a million
   layers and 100 borders (test/long_hint.sh).

@@ -36,6 +36,9 @@ pub fn parse(line: [u8], legend: Legend) -> Command {
   first = words.first() else return :look
   rest = words[1..]
   opening = keyword(first) else return :go(route(words, legend))
+
+  // A number isn't taken from the words, since it may have commas of its own.
+  numeral = lower.trim_chars(separators).trim_prefix(first).trim_chars(separators)
   match opening {
     :alone(command) => {
       if not rest.is_empty() {
@@ -44,11 +47,11 @@ pub fn parse(line: [u8], legend: Legend) -> Command {
 
       command
     }
-    :hint => :hint(if rest.is_empty() { none } else { hint_length(rest) })
-    :undo => :undo(if rest.is_empty() { 1 } else { number(rest, example: "undo 3") })
-    :play => :play(number(rest, example: "play 2"))
+    :hint => :hint(if rest.is_empty() { none } else { hint_length(numeral) })
+    :undo => :undo(if rest.is_empty() { 1 } else { number(numeral, example: "undo 3") })
+    :play => :play(number(numeral, example: "play 2"))
     :surprise =>
-      :surprise(if rest.is_empty() { none } else { number(rest, example: "surprise 42") })
+      :surprise(if rest.is_empty() { none } else { number(numeral, example: "surprise 42") })
     :go => :go(route(rest, legend))
     :load => {
       file = file_after(first, line)
@@ -93,24 +96,33 @@ table keyword(word: Str) -> Keyword? {
 
 pub fn is_keyword(word: Str) -> Bool { keyword(word.lower_ascii()) is not none }
 
-fn number(words: [Str], example: Str) -> Positive {
+// Returns none unless any commas are just where the game would put them in a count.
+fn without_commas(numeral: Str) -> Text? {
+  (lead, some(rest)) = numeral.trim_prefix("+").cut(',') else return numeral
+  is_grouped = 1 <= lead.size <= 3
+    and not lead.starts_with("0")
+    and rest.split(',').all(group => group.size == 3)
+  if is_grouped { numeral.replace(",", "") } else { none }
+}
+
+fn number(numeral: Str, example: Str) -> Positive {
   wrong = Misread { message: "That takes one whole number from 1 up, as in \"{example}\"." }
-  [word] = words else fail wrong
-  value = word.parse_int() catch e {
-    if e is :malformed or word.starts_with("-") { fail wrong }
+  digits = without_commas(numeral) else fail wrong
+  value = digits.parse_int() catch e {
+    if e is :malformed or digits.starts_with("-") { fail wrong }
     fail Misread { message: "That number is too large." }
   }
 
   Positive.of(value) else fail wrong
 }
 
-fn hint_length(words: [Str]) -> HintLength {
+fn hint_length(numeral: Str) -> HintLength {
   wrong = Misread {
     message: "That takes one whole number from 1 to {longest_hint}, as in \"hint 5\".",
   }
 
-  [word] = words else fail wrong
-  value = word.to_int() else fail wrong
+  digits = without_commas(numeral) else fail wrong
+  value = digits.to_int() else fail wrong
   HintLength.of(value) else fail wrong
 }
 

@@ -326,7 +326,7 @@ fn Game.outlook(self) -> Text {
   verdict = if @trip.length() == @puzzle.par {
     "Nobody could do it in fewer."
   } else {
-    "It can be done in {@puzzle.par}."
+    "It can be done in {@puzzle.par.with_commas()}."
   }
 
   "Delivered, bare, in {crossings(@trip.length())}! {verdict}\nType \"next\" for another parcel."
