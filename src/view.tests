@@ -58,3 +58,14 @@ test "a stop names the outermost 24 layers, and counts only what's left" {
   expect layers(stock.legend, [burlap] + papers + [felt]).words().list().join(" ")
     == "{named}...1 more... > GIFT (25 layers)"
 }
+
+fn words_per_line(story: Str) -> List<Int> {
+  paragraph(story).lines().map(line => line.words().count())
+}
+
+test "a story is wrapped by its columns on a terminal, and only at spaces" {
+  expect words_per_line("Мельник ждёт пирог, а брод глубок. ".repeat(6)) == [13, 13, 10]
+  expect words_per_line("磨坊主在等他的派， ".repeat(5)) == [4, 1]
+  expect words_per_line("cafe\u{301} ".repeat(15) + "thé x") == [16, 1]
+  expect words_per_line("好 {"深".repeat(40)} 好 好") == [1, 1, 2]
+}
