@@ -1,3 +1,4 @@
+import random
 import ./stock { ambry, bobbin, burlap, cruet, felt, oilcloth, paper }
 import ./wrapping { all_wrappers }
 
@@ -68,4 +69,37 @@ test "a story is wrapped by its columns on a terminal, and only at spaces" {
   expect words_per_line("磨坊主在等他的派， ".repeat(5)) == [4, 1]
   expect words_per_line("cafe\u{301} ".repeat(15) + "thé x") == [16, 1]
   expect words_per_line("好 {"深".repeat(40)} 好 好") == [1, 1, 2]
+}
+
+// Characters of one to four bytes, and the columns that each takes on a terminal.
+const glyphs: List<(Text, Int)> = [
+  ("a", 1),
+  ("ж", 1),
+  ("€", 1),
+  ("派", 2),
+  ("，", 2),
+  ("🥧", 2),
+  ("\u{301}", 0),
+]
+
+fn columns_of(text: Str) -> Int {
+  glyphs.sum(((glyph, width)) => text.count(glyph) * width) + text.count(" ")
+}
+
+test "each line of any story takes as many words as fit in 78 columns" (seed: u32) {
+  var rng = random.new(seed)
+  story = List
+    .filled_by(rng.between(1, 60), _ => {
+      size = rng.between(1, if rng.below(10) == 0 { 90 } else { 8 })
+      List.filled_by(size, _ => glyphs[rng.below(glyphs.size)].0).join("")
+    })
+    .join(" ")
+
+  wrapped = paragraph(story)
+  lines = wrapped.lines()
+  expect lines.join(" ") == story
+  for index, line in lines {
+    expect columns_of(line) <= 78 or not line.contains(" ")
+    if lines.get(index + 1) is some(next) { expect columns_of("{line} {next.cut(' ').0}") > 78 }
+  }
 }
