@@ -59,6 +59,10 @@ extra spaces and Windows line ends are ignored. There may be 10 countries and 4 
 border from any country to any other, or to itself. Names have 1 to 20 letters, A to Z, match in any
 case, and are shown as first spelled. A country can't have a command's name, such as `Help` or `M`.
 
+Each line of a story is shown with as many words as fit in 78 columns on a terminal, where a Chinese
+character takes two and a combining accent none. Lines break only at spaces, so a wider word gets a
+line to itself.
+
 - `load FILE` checks the puzzle and starts it. FILE is the rest of the line. To go to a country,
   type its whole name, or a start that only it has. Command words always win, so `m` is still `map`.
 - A comma straight after `load` or `export` refuses the line. After a space, commas are part of
@@ -136,6 +140,7 @@ For the size of a file:
 - Tested: splitting a file into lines and words and taking in each one, the title and the story,
   which spelling is shown, and which lines are faulty and why. A model author types random files
   carelessly, and solves them by a plain search (src/author.tests).
+- Tested: where a story's lines break, on random stories in several scripts.
 - Tested: the text of an export, that loading it gives the same map, parcel and hints, that an
   existing file is left alone even when two games export at once, and `--load`. The built program
   loads and exports a million layers (test/files.sh).

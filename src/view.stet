@@ -5,7 +5,7 @@ import unicode
 import ./atlas { Atlas, Country, Legend, Parcel, all_countries }
 import ./wrapping { Rule, Wrapper }
 
-const line_width = 78
+const line_width = 78  // in columns on a terminal
 
 // A stop shows this many of the outermost layers, and counts the rest.
 const layers_at_a_stop = 24
@@ -42,14 +42,21 @@ pub fn fill(words: [Text], indent: Str = "") -> Text {
   // No word is lost, added or moved.
   claim if ink(indent).is_empty() { ink(result) == ink_of_all(words) }
 
-  var lines = List<Text>()
+  var lines = List<Text>(), used = 0
   for done, word in words {
     invariant if ink(indent).is_empty() { ink_of_all(lines) == ink_of_all(words[..done]) }
 
-    if edit lines.last() is some(line) and line.size + 1 + word.size <= line_width {
+    spec earlier = ink_of_all(lines)
+    width = unicode.display_width(word)
+    if edit lines.last() is some(line) and used + 1 + width <= line_width {
       line.add(" {word}")
+      used += 1 + width
+
+      // The space adds no ink. Saying so spares the prover a long search.
+      prove ink_of_all(lines) == earlier + ink(word)
     } else {
       lines.push("{indent}{word}")
+      used = unicode.display_width(indent) + width
     }
   }
 
