@@ -1,11 +1,9 @@
 # Notes
 
 ## Open questions
-- **What should `hint N` give for a country that its initial doesn't name?** The ticket asks for
-  initials in any puzzle. But in a loaded one an initial may be shared (Market, Marsh), be a command
-  (`m`, `h`), or be another country's whole name (A, Ash). Typing the hint would then be refused or go
-  astray, against rule 3. So just those countries are given by their whole names, in lower case, as
-  in `marsh f mill`. Their shortest start that works would do too.
+- **Should `help` name one of a loaded puzzle's countries too?** Its lines `Bobbin, or b` and `b c d`
+  are the same in every puzzle, though a loaded one may have no Bobbin. The ticket only names the
+  example for `go`, so they stay.
 
 ## Rules that must always hold
 1. Wrappers come off in exactly the reverse of the order they went on. A border looks at the
@@ -46,6 +44,8 @@
   exits are in that order too, and it ignores case.
 - `hint N` gives the crossings that plain hints would give one after another, on a line that's never
   wrapped. Its N may have a plus sign or leading zeros, as that of `undo` may.
+- `hint N` gives a country's whole name, in lower case, where its initial wouldn't do: where that's
+  shared, is a command, or is another country's whole name.
 - A number with commas may have a plus sign, but no leading zero: `+1,000` is read, and `01,000`
   isn't.
 - Counts are written with commas. A surprise's heading, the `undo N` that a hint suggests and the

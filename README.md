@@ -29,11 +29,13 @@ are the ones that plain hints would give in turn. At the start of the first puzz
     Hint: the shortest delivery from here takes 3 crossings. Type this next:
         b c
 
-In a loaded puzzle, a country whose initial is shared or is a command is given by its whole name, so
-that the line can still be typed. For the pie below, it's `marsh f mill`.
+In a loaded puzzle, a country whose initial is shared, is a command or is another country's name is
+given by its whole name, so that the line can still be typed. For the pie below, it's
+`marsh f mill`.
 
 A number after `undo`, `hint`, `play` or `surprise` may have commas just where the game would put
-them in a count, so `undo 1,000` is read and `undo 1,00` is refused.
+them in a count, so `undo 1,000` is read and `undo 1,00` is refused. Apart from that, and from
+`load` and `export` below, a comma counts as a space, so `hint 2,` is `hint 2`.
 
 Hints don't search through parcels, so they need no limit on depth, and finding the next crossing
 takes time in step with the number of layers. Finding the next 50 takes about twice as long.
@@ -65,6 +67,7 @@ line to itself.
 
 - `load FILE` checks the puzzle and starts it. FILE is the rest of the line. To go to a country,
   type its whole name, or a start that only it has. Command words always win, so `m` is still `map`.
+- FILE may be a pipe, and `load` then waits for its writer.
 - A comma straight after `load` or `export` refuses the line. After a space, commas are part of
   FILE, so `export ,c` writes `,c`.
 - A refused load leaves your game as it was, and gives the first of these reasons that applies: the

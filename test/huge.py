@@ -19,7 +19,8 @@ def replies(typed):
 def load_pipe(size, then_wait=""):
     with open("source", "wb") as source:
         source.write(stroll.ljust(size))
-    writer = subprocess.Popen(["sh", "-c", f"exec > pipe; cat source; {then_wait}"])
+    # The writer comes late, so the game has to wait for it.
+    writer = subprocess.Popen(["sh", "-c", f"sleep 1; exec > pipe; cat source; {then_wait}"])
     try:
         return replies("b\nload pipe\nhint\n")
     finally:
