@@ -30,7 +30,7 @@ pub fn Plan.new(edit rng: random.Rng) -> Plan {
   Plan { from: pick(edit rng, places), to: pick(edit rng, places), outside_in, borders }
 }
 
-// The file as the ticket says that it's exported.
+// The file as `export` has to write it, with its borders in the order of the alphabet.
 pub fn Plan.tidy_lines(self) -> List<Text> {
   var lines: List<Text> = ["title: 1", "from: {@from}", "to: {@to}"]
   if not @outside_in.is_empty() { lines.push("layers: {@outside_in.join(" ")}") }

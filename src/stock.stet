@@ -1,6 +1,6 @@
 // The countries and wrappers that the numbered puzzles and the surprises are made of.
-import ./atlas { Atlas, Country, Legend }
-import ./wrapping { Rule, Wrapper }
+import ./atlas { Country, Legend }
+import ./wrapping { Wrapper }
 
 // Each country has a different initial, and no start of a name is a command.
 pub const legend = Legend {
