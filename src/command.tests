@@ -3,6 +3,17 @@ import ./stock { bobbin, cruet, doily, grommet }
 
 fn typed(line: Str) -> Command { parse(line, stock.legend) }
 
+// The command, or none if the line is refused.
+fn accepted(line: Str) -> Command? {
+  typed(line) catch _ { none }
+}
+
+// What the player is told, or none if the line can be read.
+pub fn complaint(line: Str, legend: Legend = stock.legend) -> Text? {
+  _ = parse(line, legend) catch e { return e.message }
+  none
+}
+
 test "every start of a country's name means that country, and no command" {
   country = each(all_countries)
   name = stock.legend.country(country)
@@ -78,8 +89,8 @@ test "a file is named by all that follows the command and a space, and in no oth
     (word, before) = (["load", "Export"][rng.below(2)], ["", " ", ", "][rng.below(3)])
     after =
       List.filled_by(rng.below(5), _ => [" ", "\t", ",", ";", "A", "é"][rng.below(6)]).join("")
-    order: Command? = typed("{before}{word}{after}") catch _ { none }
-    named: Text? = if order is some(:load(file) | :export(some(file))) { file } else { none }
+    command = accepted("{before}{word}{after}")
+    named: Text? = if command is some(:load(file) | :export(some(file))) { file } else { none }
     is_named = after.get(0) is some(' ' | '\t') and not after.is_blank()
     expect named == if is_named { after.trim() } else { none }
   }
@@ -107,12 +118,6 @@ test "no line panics, or gets a control character echoed" (line: Text) {
   }
 }
 
-// What the player is told, or none if the line can be read.
-fn complaint(line: Str) -> Text? {
-  _ = typed(line) catch e { return e.message }
-  none
-}
-
 test "a command after a country is still called a command" {
   expect complaint("b c hint") == "\"hint\" is a command. Start a new line for it."
 }
@@ -135,9 +140,7 @@ test "a number may have commas just where a count does" {
 test "any count can be typed as the game writes it, after any command" (count: Size, shift: u8) {
   value = count >> (Int(shift) % 56)
   for word in command_words.filter(word => word != "load" and word != "export") {
-    plain: Command? = typed("{word} {value}") catch _ { none }
-    written: Command? = typed("{word} {value.with_commas()}") catch _ { none }
-    expect written == plain
+    expect accepted("{word} {value.with_commas()}") == accepted("{word} {value}")
   }
 }
 
@@ -149,8 +152,9 @@ test "digits with commas among them are a number only if the game would write it
     })
 
     value = groups.join("").to_int() else panic("they're digits")
-    order: Command? = typed("play {groups.join(",")}") catch _ { none }
-    expect order == if groups.join(",") == value.with_commas() { :play(value) } else { none }
+    numeral = groups.join(",")
+    expect accepted("play {numeral}")
+      == if numeral == value.with_commas() { :play(value) } else { none }
   }
 }
 

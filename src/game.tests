@@ -2,7 +2,8 @@ import random
 import system { FakeDisk }
 import ./atlas { all_countries }
 import ./author { Plan }
-import ./player { Player }
+import ./command { complaint }
+import ./player { Player, squeezed }
 
 with Fs, Disk, FileInfo, FileControl = FakeDisk.new()
 
@@ -101,8 +102,7 @@ test "a deep parcel is summed up at a stop, and listed whole on request" {
 test "choosing a puzzle" {
   var game = started(1)
   expect game.say("list").lines().size == 8
-  expect game.say("list").lines()[1].words().list().join(" ")
-    == "2 Marmalade for the Twins 6 crossings"
+  expect squeezed(game.say("list").lines()[1]) == "2 Marmalade for the Twins 6 crossings"
   expect game.say("help").contains("undo, u [N]") and game.say("help").contains("hint, h N")
   expect game.say("next").starts_with("== Puzzle 2: Marmalade")
   expect game.say("play 9") == "The puzzles go from 1 to 8. Try \"list\"."
@@ -235,30 +235,24 @@ test "a loaded puzzle is introduced like any other, in the alphabet's order what
   follow_hints(edit game)
 }
 
-// What the player is told, or none if the line can be read.
-fn Game.complaint(self, line: Str) -> Text? {
-  _ = command.parse(line, @legend()) catch e { return e.message }
-  none
-}
-
 test "the example for go is a loaded puzzle's first country, and otherwise Bobbin" {
   var game = started(1)
   built_in = game.say("export")
   _ = game.load_text(errand)
-  expect game.complaint("go") == `Go where? Name a country, as in "go deWitt".`
+  expect complaint("go", game.legend()) == `Go where? Name a country, as in "go deWitt".`
   _ = game.load_text(built_in)
-  expect game.complaint("go") == `Go where? Name a country, as in "go Ambry".`
+  expect complaint("go", game.legend()) == `Go where? Name a country, as in "go Ambry".`
   _ = game.say(each("play 1", "next"))
-  expect game.complaint("go") == `Go where? Name a country, as in "go Bobbin".`
+  expect complaint("go", game.legend()) == `Go where? Name a country, as in "go Bobbin".`
 }
 
 test "every example that a complaint gives can be typed, in any puzzle" (seed: u32) {
   var rng = random.new(seed), game = started(rng.between(1, mailbag.puzzles.size))
   for _ in 0..5 {
     for line in ["go", "hint x", "undo x", "play", "surprise x", "load", "atlantis"] {
-      complaint = game.complaint(line) else panic("it can't be read")
-      example = complaint.split('"').list().reversed()[1]
-      expect game.complaint(example) is none
+      reason = complaint(line, game.legend()) else panic("it can't be read")
+      example = reason.split('"').list().reversed()[1]
+      expect complaint(example, game.legend()) is none
     }
 
     _ = game.load_text(Plan(edit rng).careless_text(edit rng))

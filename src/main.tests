@@ -1,5 +1,6 @@
 // These tests run the real main on a simulated machine.
 import server/scenarios { CommandResult, check_concurrent, run_command, write_file }
+import ./samples
 import ./sessions
 
 fn with_tool(scene: fn()) { scenarios.run(main, autostart: false, scene) }
@@ -47,7 +48,7 @@ test "a refused --load says why on standard error, and plays nothing" with scena
   with_tool(() => {
     expect run_command("--load a.txt", input: "hint\n")
       == CommandResult { exit_code: 2, stderr: "Can't load a.txt: it can't be read.\n" }
-    write_file("a.txt", sessions.odd_and_even)
+    write_file("a.txt", samples.odd_and_even)
     expect run_command("--load a.txt", input: "hint\n")
       == CommandResult { exit_code: 2, stderr: "Can't load a.txt: no bare delivery exists.\n" }
   })

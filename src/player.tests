@@ -11,7 +11,8 @@ fn between(text: Str, before: Str, after: Str) -> Text {
   rest.cut_text(after).0
 }
 
-fn squeezed(text: Str) -> Text { text.words().list().join(" ") }
+// The text with one space between words, so that it can be compared wherever its lines break.
+pub fn squeezed(text: Str) -> Text { text.words().list().join(" ") }
 
 fn read_borders(map: Str) -> List<Border> {
   var borders = List<Border>(), from = ""
@@ -46,8 +47,6 @@ pub fn Player.crossings(self) -> Int { @stops.size - 1 }
 fn Player.is_done(self) -> Bool { @now() == Stop { at: @address, outside_in: [] } }
 
 fn Player.exits(self) -> List<Border> { @borders.filter(border => border.from == @now().at) }
-
-pub fn Player.neighbors(self) -> List<Text> { @exits().map(border => border.to) }
 
 // Returns none if the border refuses the parcel.
 fn Player.stop_beyond(self, border: Border) -> Stop? {

@@ -1,6 +1,7 @@
 import random
 import ./atlas { Atlas, Parcel }
 import ./author { Plan }
+import ./samples { pie }
 import ./stock { ambry, bobbin, cruet, felt, paper }
 
 const round_trip = Atlas(stock.legend, ambry, [
@@ -31,19 +32,6 @@ test "an empty story and no layers are left out" {
   puzzle = Puzzle.of("A Hat", "", atlas, Parcel { at: ambry }) else panic("it can be delivered")
   expect encode(puzzle) == "title: A Hat\nfrom: Ambry\nto: Bobbin\nAmbry -> Bobbin waves it through"
 }
-
-const pie = """
-  title: A Pie for the Miller
-  story: The ford is deep.
-  from: Market
-  to: Mill
-  layers: tin straw
-  Ford -> Ford adds straw
-  Ford -> Mill takes off straw
-  Market -> Marsh swaps tin for wax
-  Marsh -> Ford takes off wax
-  Mill -> Market waves it through
-  """
 
 // The file as it would be exported, or else why it's refused.
 fn tidied(contents: [u8]) -> Text {

@@ -1,20 +1,8 @@
 // Whole sittings, word for word as the owner wrote them. main.tests plays them.
+import ./samples { odd_and_even, pie }
 
 // `printed` is what follows the banner, without the blank line at the end.
 pub data Session { arguments: Text, files: List<(Text, Text)>, typed: Text, printed: Text }
-
-const pie = """
-  title: A Pie for the Miller
-  story: The ford is deep.
-  from: Market
-  to: Mill
-  layers: tin straw
-  Ford -> Ford adds straw
-  Ford -> Mill takes off straw
-  Market -> Marsh swaps tin for wax
-  Marsh -> Ford takes off wax
-  Mill -> Market waves it through
-  """
 
 const wood = """
   title: The Wood
@@ -29,18 +17,6 @@ const wood = """
   Gum -> Holly takes off moss
   Holly -> Ivy takes off sap
   Ivy -> Juniper takes off bark
-  """
-
-pub const odd_and_even = """
-  title: Odd and Even
-  from: Up
-  to: Down
-  layers: tin
-  Up -> Over adds tin
-  Over -> Up adds tin
-  Up -> Down waves it through
-  Down -> Under takes off tin
-  Under -> Down takes off tin
   """
 
 const onion = """

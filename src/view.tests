@@ -1,4 +1,5 @@
 import random
+import ./player { squeezed }
 import ./stock { ambry, bobbin, burlap, cruet, felt, oilcloth, paper }
 import ./wrapping { all_wrappers }
 
@@ -55,8 +56,8 @@ test "the map lists every border" {
 test "a stop names the outermost 24 layers, and counts only what's left" {
   papers = List.filled(23, paper)
   named = "felt > {"paper > ".repeat(23)}"
-  expect layers(stock.legend, papers + [felt]).words().list().join(" ") == "{named}GIFT (24 layers)"
-  expect layers(stock.legend, [burlap] + papers + [felt]).words().list().join(" ")
+  expect squeezed(layers(stock.legend, papers + [felt])) == "{named}GIFT (24 layers)"
+  expect squeezed(layers(stock.legend, [burlap] + papers + [felt]))
     == "{named}...1 more... > GIFT (25 layers)"
 }
 
