@@ -3,7 +3,7 @@ import server/scenarios { CommandResult, check_concurrent, run_command, write_fi
 import ./samples
 import ./sessions
 
-fn with_tool(scene: fn()) { scenarios.run(main, autostart: false, scene) }
+pub fn with_tool(scene: fn()) { scenarios.run(main, autostart: false, scene) }
 
 test "plays to the end of its input, past lines that it can't read" with scenarios {
   with_tool(() => {
@@ -29,6 +29,14 @@ test "the command line may choose the first puzzle" with scenarios {
 }
 
 const stroll = "title: A Stroll\nfrom: Ash\nto: Elm\nAsh -> Elm waves it through\n"
+
+test "an unknown puzzle number says which there are, and plays nothing" with scenarios {
+  with_tool(() => {
+    run = run_command("9", input: "hint\n")
+    expect run.exit_code == 2 and run.stdout == ""
+    expect run.stderr.contains("the puzzles go from 1 to 8")
+  })
+}
 
 test "the command line may name a puzzle file, but not with a number" with scenarios {
   with_tool(() => {
