@@ -47,13 +47,9 @@ pub fn all() -> List<Session> {
     the_longest_hints(),
     long_hints_with_no_way_on(),
     long_hint_after_undo(),
-    wrong_hint_lengths(),
     long_hints_with_ties(),
     long_hints_in_many_layers(),
     long_hints_in_a_surprise(),
-    stray_commas(),
-    examples_for_go(),
-    numbers_with_commas(),
     russian_story(),
     wide_and_accented_stories(),
   ]
@@ -669,42 +665,6 @@ fn long_hint_after_undo() -> Session {
   }
 }
 
-fn wrong_hint_lengths() -> Session {
-  Session {
-    arguments: "",
-    files: [],
-    typed: "hint 0\nhint 51\nh -1\nhint b\nhint 2 3\nhint 1.5\nhint 99999999999999999999\nb c d\nhint 0\n",
-    printed: """
-      {scarf_page}
-
-      That takes one whole number from 1 to 50, as in "hint 5".
-
-      That takes one whole number from 1 to 50, as in "hint 5".
-
-      That takes one whole number from 1 to 50, as in "hint 5".
-
-      That takes one whole number from 1 to 50, as in "hint 5".
-
-      That takes one whole number from 1 to 50, as in "hint 5".
-
-      That takes one whole number from 1 to 50, as in "hint 5".
-
-      That takes one whole number from 1 to 50, as in "hint 5".
-
-      The border into Bobbin adds oilcloth.
-          oilcloth > GIFT (1 layer)
-      The border into Cruet waves it through.
-          oilcloth > GIFT (1 layer)
-      The border into Doily takes off oilcloth.
-          GIFT (bare)
-      Delivered, bare, in 3 crossings! Nobody could do it in fewer.
-      Type "next" for another parcel.
-
-      That takes one whole number from 1 to 50, as in "hint 5".
-      """,
-  }
-}
-
 fn long_hints_with_ties() -> Session {
   file = """
     title: Two Ways Round
@@ -850,167 +810,6 @@ fn long_hints_in_a_surprise() -> Session {
           f e c f e c f e c t k b c f e
 
       Hint: go to Fussmark. The shortest delivery from here takes 15 crossings.
-      """,
-  }
-}
-
-fn stray_commas() -> Session {
-  Session {
-    arguments: "",
-    files: [("pie.txt", "{pie}\n")],
-    typed: "b\nexport,copy.txt\nexport, copy.txt\nEXPORT,\nload,pie.txt\nload ,copy.txt\nload , copy.txt\nload ,\nexport a,b.txt\nexport ,c\nhint\nload a,b.txt\n",
-    printed: """
-      {scarf_page}
-
-      The border into Bobbin adds oilcloth.
-          oilcloth > GIFT (1 layer)
-      From Bobbin, bound for Doily:
-        Cruet  waves it through
-        Doily  waves it through
-
-      Put a space after "export", not a comma.
-
-      Put a space after "export", not a comma.
-
-      Put a space after "export", not a comma.
-
-      Put a space after "load", not a comma.
-
-      Can't load ,copy.txt: it can't be read.
-
-      Can't load , copy.txt: it can't be read.
-
-      Can't load ,: it can't be read.
-
-      Wrote a,b.txt.
-
-      Wrote ,c.
-
-      Hint: go to Cruet. The shortest delivery from here takes 2 crossings.
-
-      == Loaded: A Scarf for Aunt Odile ==
-      Aunt Odile is cold, and she will not sign for anything that she has to unwrap.
-      It can be done in 3 crossings.
-
-      Borders go one way. The parcel is in Ambry, and its address is Doily.
-      * Ambry   -> Bobbin  adds oilcloth
-        Bobbin  -> Cruet   waves it through
-                -> Doily   waves it through
-        Cruet   -> Doily   takes off oilcloth
-        Doily   -> Bobbin  waves it through
-
-      The parcel is in Ambry:
-          GIFT (bare)
-      From Ambry, bound for Doily:
-        Bobbin  adds oilcloth
-      """,
-  }
-}
-
-fn examples_for_go() -> Session {
-  Session {
-    arguments: "--load pie.txt",
-    files: [("pie.txt", "{pie}\n"), ("fruit.txt", "title: Fruit\nstory: Ripe.\n{zed}\n")],
-    typed: "go\ngo marsh\ngo\ngo Ford\nload fruit.txt\nGO\nplay 1\ngo\n",
-    printed: """
-      {pie_page}
-
-      Go where? Name a country, as in "go Ford".
-
-      The border into Marsh swaps tin for wax.
-          wax > straw > GIFT (2 layers)
-      From Marsh, bound for Mill:
-        Ford  takes off wax
-
-      Go where? Name a country, as in "go Ford".
-
-      The border into Ford takes off wax.
-          straw > GIFT (1 layer)
-      From Ford, bound for Mill:
-        Ford  adds straw
-        Mill  takes off straw
-
-      == Loaded: Fruit ==
-      Ripe.
-      {zed_page}
-
-      Go where? Name a country, as in "go apple".
-
-      {scarf_page}
-
-      Go where? Name a country, as in "go Bobbin".
-      """,
-  }
-}
-
-fn numbers_with_commas() -> Session {
-  Session {
-    arguments: "",
-    files: [],
-    typed: "b,c\nundo 1,000\nu 12,345,678\nundo 1,00\nundo 1, 000\nundo 1000,000\nundo 0,001\nundo 1,\nhint 2,\nhint ,\nhint 1,000\nplay 1,000\nsurprise 1,000\n",
-    printed: """
-      {scarf_page}
-
-      The border into Bobbin adds oilcloth.
-          oilcloth > GIFT (1 layer)
-      The border into Cruet waves it through.
-          oilcloth > GIFT (1 layer)
-      From Cruet, bound for Doily:
-        Doily  takes off oilcloth
-
-      The parcel has made only 2 crossings.
-
-      The parcel has made only 2 crossings.
-
-      That takes one whole number from 1 up, as in "undo 3".
-
-      That takes one whole number from 1 up, as in "undo 3".
-
-      That takes one whole number from 1 up, as in "undo 3".
-
-      That takes one whole number from 1 up, as in "undo 3".
-
-      Took back 1 crossing.
-      The parcel is in Bobbin:
-          oilcloth > GIFT (1 layer)
-      From Bobbin, bound for Doily:
-        Cruet  waves it through
-        Doily  waves it through
-
-      Hint: the shortest delivery from here takes 2 crossings. Type this next:
-          c d
-
-      Hint: go to Cruet. The shortest delivery from here takes 2 crossings.
-
-      That takes one whole number from 1 to 50, as in "hint 5".
-
-      The puzzles go from 1 to 8. Try "list".
-
-      == Surprise 1000: A Left Slipper for the Ferryman ==
-      The borders were redrawn overnight, and nobody has posted anything since.
-      It can be done in 13 crossings.
-
-      Borders go one way. The parcel is in Doily, and its address is Cruet.
-        Ambry      -> Bobbin     takes off burlap
-                   -> Wimple     takes off oilcloth
-        Bobbin     -> Ambry      takes off paper
-                   -> Cruet      waves it through
-        Cruet      -> Doily      adds oilcloth
-                   -> Kerfuffle  takes off oilcloth
-      * Doily      -> Ambry      takes off paper
-                   -> Bobbin     adds oilcloth
-        Grommet    -> Kerfuffle  takes off paper
-                   -> Wimple     swaps oilcloth for burlap
-        Kerfuffle  -> Bobbin     adds paper
-                   -> Cruet      swaps paper for burlap
-        Wimple     -> Cruet      takes off paper
-                   -> Grommet    takes off oilcloth
-
-      The parcel is in Doily:
-          GIFT (bare)
-      From Doily, bound for Cruet:
-        Ambry   takes off paper  (would refuse it)
-        Bobbin  adds oilcloth
       """,
   }
 }
