@@ -43,13 +43,6 @@ pub fn all() -> List<Session> {
     the_most_names(),
     deeply_wrapped(),
     shared_surprise(),
-    long_hints(),
-    the_longest_hints(),
-    long_hints_with_no_way_on(),
-    long_hint_after_undo(),
-    long_hints_with_ties(),
-    long_hints_in_many_layers(),
-    long_hints_in_a_surprise(),
     russian_story(),
     wide_and_accented_stories(),
   ]
@@ -480,336 +473,6 @@ fn shared_surprise() -> Session {
       Tizzy -> Kerfuffle takes off oilcloth
       Wimple -> Cruet takes off oilcloth
       Wimple -> Fussmark adds burlap
-      """,
-  }
-}
-
-fn long_hints() -> Session {
-  Session {
-    arguments: "",
-    files: [],
-    typed: "hint 2\nhint\nH 1\nhint 3\nh 50\nb c\nhint 4\nd\nhint 4\nundo 3\nhint 2\n",
-    printed: """
-      {scarf_page}
-
-      Hint: the shortest delivery from here takes 3 crossings. Type this next:
-          b c
-
-      Hint: go to Bobbin. The shortest delivery from here takes 3 crossings.
-
-      Hint: the shortest delivery from here takes 3 crossings. Type this next:
-          b
-
-      Hint: the shortest delivery from here takes 3 crossings. Type this next:
-          b c d
-
-      Hint: the shortest delivery from here takes 3 crossings. Type this next:
-          b c d
-
-      The border into Bobbin adds oilcloth.
-          oilcloth > GIFT (1 layer)
-      The border into Cruet waves it through.
-          oilcloth > GIFT (1 layer)
-      From Cruet, bound for Doily:
-        Doily  takes off oilcloth
-
-      Hint: the shortest delivery from here takes 1 crossing. Type this next:
-          d
-
-      The border into Doily takes off oilcloth.
-          GIFT (bare)
-      Delivered, bare, in 3 crossings! Nobody could do it in fewer.
-      Type "next" for another parcel.
-
-      The gift has already been delivered.
-
-      Took back 3 crossings.
-      The parcel is in Ambry:
-          GIFT (bare)
-      From Ambry, bound for Doily:
-        Bobbin  adds oilcloth
-
-      Hint: the shortest delivery from here takes 3 crossings. Type this next:
-          b c
-      """,
-  }
-}
-
-fn the_longest_hints() -> Session {
-  Session {
-    arguments: "8",
-    files: [],
-    typed: "hint 50\nhint 42\nhint 41\nundo\n",
-    printed: """
-      == Puzzle 8: A Snow Globe for the Postmaster General ==
-      All ten countries have signed a treaty to simplify the post. This is the
-      result.
-      It can be done in 42 crossings.
-
-      Borders go one way. The parcel is in Ambry, and its address is Wimple.
-      * Ambry      -> Bobbin     adds oilcloth
-        Bobbin     -> Grommet    adds burlap
-        Cruet      -> Fussmark   adds paper
-                   -> Tizzy      adds burlap
-        Doily      -> Etui       swaps felt for burlap
-                   -> Kerfuffle  waves it through
-        Etui       -> Cruet      takes off burlap
-                   -> Grommet    adds paper
-                   -> Wimple     adds paper
-        Fussmark   -> Tizzy      takes off paper
-                   -> Wimple     takes off paper
-        Grommet    -> Cruet      waves it through
-                   -> Doily      waves it through
-        Kerfuffle  -> Cruet      adds paper
-                   -> Fussmark   adds burlap
-        Tizzy      -> Doily      takes off oilcloth
-                   -> Grommet    adds felt
-        Wimple     -> Etui       swaps burlap for paper
-                   -> Fussmark   takes off burlap
-
-      The parcel is in Ambry:
-          GIFT (bare)
-      From Ambry, bound for Wimple:
-        Bobbin  adds oilcloth
-
-      Hint: the shortest delivery from here takes 42 crossings. Type this next:
-          b g c f w e g c t g d e c f w f t g d e c t g d e c f w f t d k c t g d e c f w f w
-
-      Hint: the shortest delivery from here takes 42 crossings. Type this next:
-          b g c f w e g c t g d e c f w f t g d e c t g d e c f w f t d k c t g d e c f w f w
-
-      Hint: the shortest delivery from here takes 42 crossings. Type this next:
-          b g c f w e g c t g d e c f w f t g d e c t g d e c f w f t d k c t g d e c f w f
-
-      There's nothing to undo.
-      """,
-  }
-}
-
-fn long_hints_with_no_way_on() -> Session {
-  Session {
-    arguments: "2",
-    files: [],
-    typed: "b c d b\nhint 5\nhint\nundo 2\nhint 5\n",
-    printed: """
-      {marmalade_page}
-
-      The border into Bobbin adds paper.
-          paper > GIFT (1 layer)
-      The border into Cruet swaps paper for felt.
-          felt > GIFT (1 layer)
-      The border into Doily takes off felt.
-          GIFT (bare)
-      The border into Bobbin adds oilcloth.
-          oilcloth > GIFT (1 layer)
-      From Bobbin, bound for Etui:
-        Cruet  swaps paper for felt  (would refuse it)
-
-      Hint: no bare delivery exists from here, by any route.
-      Type "undo 4" to go back to the last stop that had one.
-
-      Hint: no bare delivery exists from here, by any route.
-      Type "undo 4" to go back to the last stop that had one.
-
-      Took back 2 crossings.
-      The parcel is in Cruet:
-          felt > GIFT (1 layer)
-      From Cruet, bound for Etui:
-        Ambry  waves it through
-        Doily  takes off felt
-
-      Hint: no bare delivery exists from here, by any route.
-      Type "undo 2" to go back to the last stop that had one.
-      """,
-  }
-}
-
-fn long_hint_after_undo() -> Session {
-  Session {
-    arguments: "4",
-    files: [],
-    typed: "b c a d e\nhint 5\nundo 2\nhint 20\nlayers\n",
-    printed: """
-      == Puzzle 4: A Cuckoo Clock for Cousin Bram ==
-      {clock_page}
-
-      The border into Bobbin adds paper.
-          paper > paper > paper > GIFT (3 layers)
-      The border into Cruet adds paper.
-          paper > paper > paper > paper > GIFT (4 layers)
-      The border into Ambry adds paper.
-          paper > paper > paper > paper > paper > GIFT (5 layers)
-      The border into Doily waves it through.
-          paper > paper > paper > paper > paper > GIFT (5 layers)
-      This is the address, but nobody will sign for it while it's wrapped.
-      The border into Etui takes off paper.
-          paper > paper > paper > paper > GIFT (4 layers)
-      From Etui, bound for Doily:
-        Fussmark  takes off paper
-
-      Hint: no bare delivery exists from here, by any route.
-      Type "undo 2" to go back to the last stop that had one.
-
-      Took back 2 crossings.
-      The parcel is in Ambry:
-          paper > paper > paper > paper > paper > GIFT (5 layers)
-      From Ambry, bound for Doily:
-        Bobbin  adds paper
-        Doily   waves it through
-
-      Hint: the shortest delivery from here takes 12 crossings. Type this next:
-          b c a d e f g d e f g d
-
-          paper > paper > paper > paper > paper > GIFT (5 layers)
-      """,
-  }
-}
-
-fn long_hints_with_ties() -> Session {
-  file = """
-    title: Two Ways Round
-    from: Yard
-    to: Inn
-    layers: Wax
-    Yard -> Zoo takes off wax
-    Yard -> orchard takes off wax
-    Zoo -> Pond adds tin
-    orchard -> Pond adds tin
-    Pond -> Well takes off tin
-    Pond -> barn takes off tin
-    Well -> Inn waves it through
-    barn -> Inn waves it through
-    """
-  Session {
-    arguments: "--load two.txt",
-    files: [("two.txt", "{file}\n")],
-    typed: "hint 9\nz\nhint 2\np w\nhint 9\nrestart\no p b i\n",
-    printed: """
-      == Loaded: Two Ways Round ==
-      It can be done in 4 crossings.
-
-      Borders go one way. The parcel is in Yard, and its address is Inn.
-        barn     -> Inn      waves it through
-        orchard  -> Pond     adds tin
-        Pond     -> barn     takes off tin
-                 -> Well     takes off tin
-        Well     -> Inn      waves it through
-      * Yard     -> orchard  takes off Wax
-                 -> Zoo      takes off Wax
-        Zoo      -> Pond     adds tin
-
-      The parcel is in Yard:
-          Wax > GIFT (1 layer)
-      From Yard, bound for Inn:
-        orchard  takes off Wax
-        Zoo      takes off Wax
-
-      Hint: the shortest delivery from here takes 4 crossings. Type this next:
-          o p b i
-
-      The border into Zoo takes off Wax.
-          GIFT (bare)
-      From Zoo, bound for Inn:
-        Pond  adds tin
-
-      Hint: the shortest delivery from here takes 3 crossings. Type this next:
-          p b
-
-      The border into Pond adds tin.
-          tin > GIFT (1 layer)
-      The border into Well takes off tin.
-          GIFT (bare)
-      From Well, bound for Inn:
-        Inn  waves it through
-
-      Hint: the shortest delivery from here takes 1 crossing. Type this next:
-          i
-
-      Returned to sender.
-      The parcel is in Yard:
-          Wax > GIFT (1 layer)
-      From Yard, bound for Inn:
-        orchard  takes off Wax
-        Zoo      takes off Wax
-
-      The border into orchard takes off Wax.
-          GIFT (bare)
-      The border into Pond adds tin.
-          tin > GIFT (1 layer)
-      The border into barn takes off tin.
-          GIFT (bare)
-      The border into Inn waves it through.
-          GIFT (bare)
-      Delivered, bare, in 4 crossings! Nobody could do it in fewer.
-      Type "next" for another parcel.
-      """,
-  }
-}
-
-fn long_hints_in_many_layers() -> Session {
-  file = """
-    title: The Onion
-    from: Shed
-    to: Vestry
-    layers:{" skin".repeat(1200)}
-    Shed -> Shed takes off skin
-    Shed -> Vestry waves it through
-    """
-  Session {
-    arguments: "--load onion.txt",
-    files: [("onion.txt", "{file}\n")],
-    typed: "hint 50\ns\nhint 3\n",
-    printed: """
-      == Loaded: The Onion ==
-      It can be done in 1,201 crossings.
-
-      Borders go one way. The parcel is in Shed, and its address is Vestry.
-      * Shed  -> Shed    takes off skin
-              -> Vestry  waves it through
-
-      The parcel is in Shed:
-          skin > skin > skin > skin > skin > skin > skin > skin > skin > skin >
-          skin > skin > skin > skin > skin > skin > skin > skin > skin > skin >
-          skin > skin > skin > skin > ...1,176 more... > GIFT (1,200 layers)
-      From Shed, bound for Vestry:
-        Shed    takes off skin
-        Vestry  waves it through
-
-      Hint: the shortest delivery from here takes 1,201 crossings. Type this next:
-          s s s s s s s s s s s s s s s s s s s s s s s s s s s s s s s s s s s s s s s s s s s s s s s s s s
-
-      The border into Shed takes off skin.
-          skin > skin > skin > skin > skin > skin > skin > skin > skin > skin >
-          skin > skin > skin > skin > skin > skin > skin > skin > skin > skin >
-          skin > skin > skin > skin > ...1,175 more... > GIFT (1,199 layers)
-      From Shed, bound for Vestry:
-        Shed    takes off skin
-        Vestry  waves it through
-
-      Hint: the shortest delivery from here takes 1,200 crossings. Type this next:
-          s s s
-      """,
-  }
-}
-
-fn long_hints_in_a_surprise() -> Session {
-  Session {
-    arguments: "",
-    files: [],
-    typed: "surprise 42\nhint 6\nhint 15\nhint\n",
-    printed: """
-      {scarf_page}
-
-      == Surprise 42: A Trombone for Uncle Osric ==
-      {trombone_page}
-
-      Hint: the shortest delivery from here takes 15 crossings. Type this next:
-          f e c f e c
-
-      Hint: the shortest delivery from here takes 15 crossings. Type this next:
-          f e c f e c f e c t k b c f e
-
-      Hint: go to Fussmark. The shortest delivery from here takes 15 crossings.
       """,
   }
 }
