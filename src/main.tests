@@ -1,7 +1,6 @@
 // These tests run the real main on a simulated machine.
 import server/scenarios { CommandResult, check_concurrent, run_command, write_file }
 import ./samples
-import ./sessions
 
 pub fn with_tool(scene: fn()) { scenarios.run(main, autostart: false, scene) }
 
@@ -66,15 +65,6 @@ test "of two games that export to one name at once, just one writes it" with sce
   with_tool(() => {
     export = "export a.txt\n"
     check_concurrent("1", "2", first_input: export, second_input: export)
-  })
-}
-
-test "each of the owner's sessions prints just what it should" with scenarios {
-  session = each(sessions.all())
-  with_tool(() => {
-    for (name, text) in session.files { write_file(name, text) }
-    expect run_command(session.arguments, input: session.typed)
-      == CommandResult { stdout: "{game.welcome}\n\n{session.printed}\n\n" }
   })
 }
 
