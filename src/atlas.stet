@@ -22,16 +22,16 @@ fn is_alphabetical(names: [Text]) -> Bool {
   }
 }
 
-pub fn Legend.country(self, country: Country) -> Str { @countries[Int(country)] }
+pub fn Legend.country_name(self, country: Country) -> Str { @countries[Int(country)] }
 
-pub fn Legend.wrapper(self, wrapper: Wrapper) -> Str { @wrappers[Int(wrapper)] }
+pub fn Legend.wrapper_name(self, wrapper: Wrapper) -> Str { @wrappers[Int(wrapper)] }
 
 // The same for claims, which need an answer even for a place that the legend doesn't use.
-pub spec fn Legend.country_name(self, country: Country) -> Str {
+pub spec fn Legend.country_name_or_empty(self, country: Country) -> Str {
   if Int(country) < @countries.size { @countries[Int(country)] } else { "" }
 }
 
-pub spec fn Legend.wrapper_name(self, wrapper: Wrapper) -> Str {
+pub spec fn Legend.wrapper_name_or_empty(self, wrapper: Wrapper) -> Str {
   if Int(wrapper) < @wrappers.size { @wrappers[Int(wrapper)] } else { "" }
 }
 
@@ -66,13 +66,12 @@ pub fn Atlas.new(legend: Legend, address: Country, borders: [(Country, Country, 
   Atlas { legend, address, rules }
 }
 
-pub fn Atlas.name(self, country: Country) -> Str { @legend.country(country) }
-
 pub fn Atlas.border(self, from: Country, to: Country) -> Rule? { @rules[Int(from)][Int(to)] }
 
 // Whether `first` comes no later in the alphabet than `second`, ignoring case.
 pub spec fn Atlas.is_in_order(self, first: Country, second: Country) -> Bool {
-  @legend.country_name(first).lower_ascii() <= @legend.country_name(second).lower_ascii()
+  @legend.country_name_or_empty(first).lower_ascii()
+    <= @legend.country_name_or_empty(second).lower_ascii()
 }
 
 pub fn Atlas.exits(self, from: Country) -> List<(Country, Rule)> {

@@ -128,7 +128,7 @@ fn hint_length(numeral: Str) -> HintLength {
 
 fn route(words: [Str], legend: Legend) -> List<Country> {
   if words.is_empty() {
-    example = legend.country(legend.example)
+    example = legend.country_name(legend.example)
     fail Misread { message: "Go where? Name a country, as in \"go {example}\"." }
   }
 
@@ -141,7 +141,7 @@ fn country(word: Str, legend: Legend) -> Country {
   claim every named: Country {
     if Int(named) < legend.countries.size
         and keyword(word) is none
-        and word == legend.country_name(named).lower_ascii() {
+        and word == legend.country_name_or_empty(named).lower_ascii() {
       succeeds and result == named
     }
   }
@@ -151,17 +151,18 @@ fn country(word: Str, legend: Legend) -> Country {
   }
 
   matches = all_countries[..legend.countries.size].filter(
-    country => legend.country(country).first_bytes(word.size).bytes.equals_no_case_ascii(word)
+    country => legend.country_name(country).first_bytes(word.size).bytes.equals_no_case_ascii(word)
   )
   prove every named: Country {
-    if Int(named) < legend.countries.size and word == legend.country_name(named).lower_ascii() {
+    if Int(named) < legend.countries.size
+        and word == legend.country_name_or_empty(named).lower_ascii() {
       matches.has(named)
     }
   }
 
   prove every other in matches {
     Int(other) < legend.countries.size
-      and legend.country_name(other).lower_ascii().starts_with(word.lower_ascii())
+      and legend.country_name_or_empty(other).lower_ascii().starts_with(word.lower_ascii())
   }
 
   prove every other in matches { Int(matches[0]) <= Int(other) }
@@ -170,22 +171,23 @@ fn country(word: Str, legend: Legend) -> Country {
   }
 
   // In the alphabet, a whole name comes before the longer ones that start with it.
-  proof less_past(legend.country_name(first).lower_ascii(), word.lower_ascii(), word.size)
+  proof less_past(legend.country_name_or_empty(first).lower_ascii(), word.lower_ascii(), word.size)
   prove every named: Country {
-    if Int(named) < legend.countries.size and word == legend.country_name(named).lower_ascii() {
+    if Int(named) < legend.countries.size
+        and word == legend.country_name_or_empty(named).lower_ascii() {
       first == named
     }
   }
 
-  if matches.size == 1 or legend.country(first).size == word.size { return first }
+  if matches.size == 1 or legend.country_name(first).size == word.size { return first }
 
-  names = matches.map(country => legend.country(country)).join(" or ")
+  names = matches.map(country => legend.country_name(country)).join(" or ")
   fail Misread { message: "\"{word}\" could be {names}. Type more of it." }
 }
 
 // Whether the word is that country's initial or its whole name, in lower case.
 pub spec fn is_word_for(word: [u8], country: Country, legend: Legend) -> Bool {
-  name = legend.country_name(country).lower_ascii()
+  name = legend.country_name_or_empty(country).lower_ascii()
   word == name or word == name.first_bytes(1)
 }
 
@@ -194,7 +196,7 @@ pub spec fn is_word_for(word: [u8], country: Country, legend: Legend) -> Bool {
 pub fn word_for(wanted: Country, legend: Legend) -> Text {
   claim is_word_for(result, wanted, legend)
 
-  name = legend.country(wanted).lower_ascii()
+  name = legend.country_name(wanted).lower_ascii()
   initial = name.first_bytes(1)
   meant = country(initial, legend) catch _ { return name }
   if meant == wanted { initial } else { name }
@@ -202,7 +204,7 @@ pub fn word_for(wanted: Country, legend: Legend) -> Text {
 
 // Typing a country's word goes to that country. No country's whole name is a command.
 pub fn word_goes_there(wanted: Country, legend: Legend) -> Bool {
-  require Int(wanted) < legend.countries.size, not is_keyword(legend.country(wanted))
+  require Int(wanted) < legend.countries.size, not is_keyword(legend.country_name(wanted))
   claim result
 
   meant = country(word_for(wanted, legend), legend) catch _ { return false }

@@ -16,7 +16,7 @@ pub fn complaint(line: Str, legend: Legend = stock.legend) -> Text? {
 
 test "every start of a country's name means that country, and no command" {
   country = each(all_countries)
-  name = stock.legend.country(country)
+  name = stock.legend.country_name(country)
   for size in 1..=name.size { expect typed(name.first_bytes(size)) == :go([country]) }
 }
 
@@ -229,7 +229,7 @@ const harbors = Legend {
 fn meaning(word: Str) -> Text {
   order = parse("go {word}", harbors) catch e { return e.message }
   :go([country]) = order else panic("one word names one country")
-  harbors.country(country)
+  harbors.country_name(country)
 }
 
 test "a whole name wins, and then a start that only one name has" {

@@ -174,7 +174,7 @@ pub fn Draft.finish(self) -> Puzzle {
 }
 
 fn numbered(legend: Legend, name: Text) -> Country {
-  claim Int(result) < legend.countries.size and legend.country_name(result) == name
+  claim Int(result) < legend.countries.size and legend.country_name_or_empty(result) == name
 
   Country(legend.countries.find(name) else panic("every country was enrolled"))
 }

@@ -45,22 +45,22 @@ spec fn Draft.keeps(self, earlier: Draft) -> Bool {
 // Whether the parcel and its address are the draft's, and the atlas has its borders and no others.
 spec fn Draft.describes(self, atlas: Atlas, start: Parcel) -> Bool {
   legend = atlas.legend
-  @from == legend.country_name(start.at)
-    and @to == legend.country_name(atlas.address)
+  @from == legend.country_name_or_empty(start.at)
+    and @to == legend.country_name_or_empty(atlas.address)
     and start.layers == (@layers else [])
     and legend.wrappers == @wrappers
     and (every border in @borders {
       any from: Country, to: Country {
-        legend.country_name(from) == border.0
-          and legend.country_name(to) == border.1
+        legend.country_name_or_empty(from) == border.0
+          and legend.country_name_or_empty(to) == border.1
           and atlas.border(from, to) == border.2
       }
     })
     and every from: Country, to: Country {
       if atlas.border(from, to) is some(rule) {
         any border in @borders {
-          legend.country_name(from) == border.0
-            and legend.country_name(to) == border.1
+          legend.country_name_or_empty(from) == border.0
+            and legend.country_name_or_empty(to) == border.1
             and rule == border.2
         }
       }

@@ -61,7 +61,7 @@ const help = """
 // Where a puzzle came from, which decides its heading and what comes next.
 type Source = numbered(Positive) | surprise(Int) | loaded
 
-pub type Game { source: Source, puzzle: Puzzle, trip: Trip }
+pub type Game { source: Source, puzzle: Puzzle, pub readonly trip: Trip }
   // The hints are for the atlas that the parcel is on.
   claim @trip.atlas == @puzzle.guide.atlas
 
@@ -102,7 +102,7 @@ spec fn Game.has_followed(self, earlier: Game, route: [Country]) -> Bool {
 
 // Whether the reply says where the parcel is, and draws its layers.
 spec fn shows(reply: [u8], trip: Trip) -> Bool {
-  heading = "The parcel is in " + trip.atlas.legend.country_name(trip.parcel.at) + ":"
+  heading = "The parcel is in " + trip.atlas.legend.country_name_or_empty(trip.parcel.at) + ":"
   ink(reply).contains(ink(heading) + drawing(trip.atlas.legend, trip.parcel.layers, 24))
 }
 
@@ -113,7 +113,7 @@ spec fn stops(atlas: Atlas, start: Parcel, history: [Crossing], began: Int) -> [
 
   last = history[history.size - 1]
   layers = layers_after(start, history)
-  entered = atlas.legend.country_name(last.to)
+  entered = atlas.legend.country_name_or_empty(last.to)
   warning = "This is the address, but nobody will sign for it while it's wrapped."
   stops(atlas, start, history[..history.size - 1], began)
     + ink("The border into " + entered + " " + view.effect_words(atlas.legend, last.rule) + ".")
@@ -152,8 +152,6 @@ pub fn Game.loaded(file: Str) -> Game fails LoadRefused {
 
   Game(:loaded, puzzle)
 }
-
-pub fn Game.legend(self) -> read Legend { @trip.atlas.legend }
 
 pub fn Game.introduction(self) -> Text {
   claim shows(result, @trip)
@@ -231,7 +229,7 @@ pub fn Game.respond(edit self, command: Command) -> Text {
 
   // What's drawn is the parcel that the game has. Whenever that changes, it's drawn again.
   claim if command is :layers {
-    ink(result) == drawing(@legend(), @trip.parcel.layers, @trip.parcel.layers.size)
+    ink(result) == drawing(@trip.atlas.legend, @trip.parcel.layers, @trip.parcel.layers.size)
   }
 
   claim if command is :map { result == view.map(@trip.atlas, @trip.parcel.at) }
@@ -251,7 +249,7 @@ pub fn Game.respond(edit self, command: Command) -> Text {
       "Returned to sender.\n{@look()}"
     }
     :look => @look()
-    :layers => view.layers(@legend(), @trip.parcel.layers, shown: @trip.parcel.layers.size)
+    :layers => view.layers(@trip.atlas.legend, @trip.parcel.layers, shown: @trip.parcel.layers.size)
     :map => view.map(@trip.atlas, @trip.parcel.at)
     :list => list()
     :play(number) => @play(number)
@@ -310,9 +308,13 @@ fn Game.export(self, file: Str) -> Text {
 fn Game.look(self) -> Text {
   claim shows(result, @trip)
 
-  heading = "The parcel is in {@trip.atlas.name(@trip.parcel.at)}:"
-  reply = "{heading}\n{view.layers(@legend(), @trip.parcel.layers)}\n{@outlook()}"
-  prove appears_at(ink(reply), ink(heading) + drawing(@legend(), @trip.parcel.layers, 24), 0)
+  heading = "The parcel is in {@trip.atlas.legend.country_name(@trip.parcel.at)}:"
+  reply = "{heading}\n{view.layers(@trip.atlas.legend, @trip.parcel.layers)}\n{@outlook()}"
+  prove appears_at(
+    ink(reply),
+    ink(heading) + drawing(@trip.atlas.legend, @trip.parcel.layers, 24),
+    0,
+  )
   reply
 }
 
@@ -353,8 +355,10 @@ fn Game.go(edit self, route: [Country]) -> Text {
 
     // The earlier stops are as they were. Saying so spares the prover a long search.
     prove @trip.crossings[..@trip.length() - 1] == earlier
-    lines.push("The border into {@trip.atlas.name(to)} {view.effect(@legend(), rule)}.")
-    lines.push(view.layers(@legend(), @trip.parcel.layers))
+    lines.push(
+      "The border into {@trip.atlas.legend.country_name(to)} {view.effect(@trip.atlas.legend, rule)}."
+    )
+    lines.push(view.layers(@trip.atlas.legend, @trip.parcel.layers))
     if to == @trip.atlas.address and not @trip.is_delivered() {
       lines.push("This is the address, but nobody will sign for it while it's wrapped.")
     }
@@ -365,18 +369,19 @@ fn Game.go(edit self, route: [Country]) -> Text {
 }
 
 fn explain(refusal: Refusal, trip: Trip, to: Country) -> Text {
-  (here, there) = (trip.atlas.name(trip.parcel.at), trip.atlas.name(to))
+  legend = trip.atlas.legend
+  (here, there) = (legend.country_name(trip.parcel.at), legend.country_name(to))
   match refusal {
     :already_delivered => "The gift has arrived, and is staying in {here}."
     :no_border => "No border leads from {here} to {there}."
     :needs(wrapper) => {
       found = if trip.parcel.layers.last() is some(outermost) {
-        trip.atlas.legend.wrapper(outermost)
+        legend.wrapper_name(outermost)
       } else {
         "a bare gift"
       }
 
-      "Refused! The border into {there} admits only {trip.atlas.legend.wrapper(wrapper)}, and sees {found}."
+      "Refused! The border into {there} admits only {legend.wrapper_name(wrapper)}, and sees {found}."
     }
   }
 }
@@ -400,7 +405,7 @@ spec fn is_true_hint(reply: [u8], trip: Trip, length: HintLength?) -> Bool {
     if length is some(count) { return is_true_long_hint(reply, trip, count) }
 
     any to: Country, left: Size {
-      says_to_cross(reply, trip.atlas.legend.country_name(to), left)
+      says_to_cross(reply, trip.atlas.legend.country_name_or_empty(to), left)
         and can_deliver_via(trip.atlas, at, layers, to, left)
         and not can_deliver(trip.atlas, at, layers, left - 1)
         and every other: Country {
@@ -461,8 +466,8 @@ fn Game.hint(self, length: HintLength?) -> Text {
     :hopeless => advice_to_undo(@undos_to_recover())
     :cross(to, left) => {
       prove can_deliver(@trip.atlas, @trip.parcel.at, @trip.parcel.layers, left)
-      count = length else return advice_to_cross(@trip.atlas.name(to), left)
-      advice_to_follow(@legend(), @puzzle.guide.route(@trip.parcel, count), left)
+      count = length else return advice_to_cross(@trip.atlas.legend.country_name(to), left)
+      advice_to_follow(@trip.atlas.legend, @puzzle.guide.route(@trip.parcel, count), left)
     }
   }
 }

@@ -9,7 +9,7 @@ with Fs, Disk, FileInfo, FileControl = FakeDisk.new()
 
 fn started(number: Int) -> Game { Game.numbered(number) else panic("there's such a puzzle") }
 
-fn Game.say(edit self, line: Str) -> Text { @respond(command.parse(line, @legend())) }
+fn Game.say(edit self, line: Str) -> Text { @respond(command.parse(line, @trip.atlas.legend)) }
 
 test "each stop on a route shows its layers, and a wrapped arrival doesn't count" {
   var game = started(1)
@@ -239,20 +239,20 @@ test "the example for go is a loaded puzzle's first country, and otherwise Bobbi
   var game = started(1)
   built_in = game.say("export")
   _ = game.load_text(errand)
-  expect complaint("go", game.legend()) == `Go where? Name a country, as in "go deWitt".`
+  expect complaint("go", game.trip.atlas.legend) == `Go where? Name a country, as in "go deWitt".`
   _ = game.load_text(built_in)
-  expect complaint("go", game.legend()) == `Go where? Name a country, as in "go Ambry".`
+  expect complaint("go", game.trip.atlas.legend) == `Go where? Name a country, as in "go Ambry".`
   _ = game.say(each("play 1", "next"))
-  expect complaint("go", game.legend()) == `Go where? Name a country, as in "go Bobbin".`
+  expect complaint("go", game.trip.atlas.legend) == `Go where? Name a country, as in "go Bobbin".`
 }
 
 test "every example that a complaint gives can be typed, in any puzzle" (seed: u32) {
   var rng = random.new(seed), game = started(rng.between(1, mailbag.puzzles.size))
   for _ in 0..5 {
     for line in ["go", "hint x", "undo x", "play", "surprise x", "load", "atlantis"] {
-      reason = complaint(line, game.legend()) else panic("it can't be read")
+      reason = complaint(line, game.trip.atlas.legend) else panic("it can't be read")
       example = reason.split('"').list().reversed()[1]
-      expect complaint(example, game.legend()) is none
+      expect complaint(example, game.trip.atlas.legend) is none
     }
 
     _ = game.load_text(Plan(edit rng).careless_text(edit rng))
@@ -436,7 +436,7 @@ fn any_route(edit rng: random.Rng, game: Game) -> List<Text> {
       exits[rng.below(exits.size)].0
     }
 
-    route.push(game.legend().country(at))
+    route.push(game.trip.atlas.legend.country_name(at))
   }
 
   route

@@ -32,7 +32,7 @@ fn play(take sitting: Game) {
   Console.print("{game.welcome}\n\n{sitting.introduction()}\n")
   var input = io.stdin()
   while input.read_line() is some(line) {
-    order = command.parse(line, sitting.legend()) catch e {
+    order = command.parse(line, sitting.trip.atlas.legend) catch e {
       Console.print("{e.message}\n")
       continue
     }

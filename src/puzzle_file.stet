@@ -84,18 +84,20 @@ fn read_line(edit draft: Draft, bytes: [u8]) {
 // The puzzle as it begins, with no newline at the end.
 pub fn encode(puzzle: Puzzle) -> Text {
   atlas = puzzle.guide.atlas
+  legend = atlas.legend
   var lines: List<Text> = ["title: {puzzle.title}"]
   if not puzzle.story.is_empty() { lines.push("story: {puzzle.story}") }
-  lines.push("from: {atlas.name(puzzle.start.at)}")
-  lines.push("to: {atlas.name(atlas.address)}")
+  lines.push("from: {legend.country_name(puzzle.start.at)}")
+  lines.push("to: {legend.country_name(atlas.address)}")
   if not puzzle.start.layers.is_empty() {
-    outside_in = puzzle.start.layers.reversed().map(wrapper => atlas.legend.wrapper(wrapper))
+    outside_in = puzzle.start.layers.reversed().map(wrapper => legend.wrapper_name(wrapper))
     lines.push("layers: {outside_in.join(" ")}")
   }
 
   for from in all_countries {
     for (to, rule) in atlas.exits(from) {
-      lines.push("{atlas.name(from)} -> {atlas.name(to)} {view.effect(atlas.legend, rule)}")
+      effect = view.effect(legend, rule)
+      lines.push("{legend.country_name(from)} -> {legend.country_name(to)} {effect}")
     }
   }
 

@@ -33,7 +33,7 @@ spec fn ink_of_layers(legend: Legend, wrappers: [Wrapper], room: Int) -> [u8] {
     return ink("..." + decimal_with_commas(wrappers.size) + " more... >")
   }
 
-  ink(legend.wrapper_name(outermost) + " >")
+  ink(legend.wrapper_name_or_empty(outermost) + " >")
     + ink_of_layers(legend, wrappers[..wrappers.size - 1], room - 1)
 }
 
@@ -76,10 +76,10 @@ pub fn paragraph(text: Str) -> Text { fill(text.words().map(word => copy word)) 
 pub spec fn effect_words(legend: Legend, rule: Rule) -> [u8] {
   match rule {
     :open => "waves it through"
-    :add(given) => "adds " + legend.wrapper_name(given)
-    :remove(taken) => "takes off " + legend.wrapper_name(taken)
+    :add(given) => "adds " + legend.wrapper_name_or_empty(given)
+    :remove(taken) => "takes off " + legend.wrapper_name_or_empty(taken)
     :swap(taken, given) =>
-      "swaps " + legend.wrapper_name(taken) + " for " + legend.wrapper_name(given)
+      "swaps " + legend.wrapper_name_or_empty(taken) + " for " + legend.wrapper_name_or_empty(given)
   }
 }
 
@@ -88,9 +88,9 @@ pub fn effect(legend: Legend, rule: Rule) -> Text {
 
   match rule {
     :open => "waves it through"
-    :add(given) => "adds {legend.wrapper(given)}"
-    :remove(taken) => "takes off {legend.wrapper(taken)}"
-    :swap(taken, given) => "swaps {legend.wrapper(taken)} for {legend.wrapper(given)}"
+    :add(given) => "adds {legend.wrapper_name(given)}"
+    :remove(taken) => "takes off {legend.wrapper_name(taken)}"
+    :swap(taken, given) => "swaps {legend.wrapper_name(taken)} for {legend.wrapper_name(given)}"
   }
 }
 
@@ -98,7 +98,8 @@ pub fn effect(legend: Legend, rule: Rule) -> Text {
 pub fn layers(legend: Legend, wrappers: [Wrapper], shown: Size = layers_at_a_stop) -> Text {
   claim ink(result) == drawing(legend, wrappers, shown)
 
-  var words = wrappers.last_items(shown).reversed().map(wrapper => "{legend.wrapper(wrapper)} >")
+  var words =
+    wrappers.last_items(shown).reversed().map(wrapper => "{legend.wrapper_name(wrapper)} >")
   proof names_come_first(legend, wrappers, shown, words)
   if wrappers.size > shown {
     words.push("...{(wrappers.size - shown).with_commas()} more... >")
@@ -111,31 +112,33 @@ pub fn layers(legend: Legend, wrappers: [Wrapper], shown: Size = layers_at_a_sto
 
 // The borders that lead on from where the parcel is, and which of them would refuse it.
 pub fn exits(atlas: Atlas, parcel: Parcel) -> Text {
+  legend = atlas.legend
   var rows = List<List<Text>>()
   for (to, rule) in atlas.exits(parcel.at) {
-    var row: List<Text> = ["  {atlas.name(to)}", effect(atlas.legend, rule)]
+    var row: List<Text> = ["  {legend.country_name(to)}", effect(legend, rule)]
     if not rule.admits(parcel.layers) { row.push("(would refuse it)") }
     rows.push(row)
   }
 
-  if rows.is_empty() {
-    return "No border leads out of {atlas.name(parcel.at)}. Try \"undo\"."
-  }
+  here = legend.country_name(parcel.at)
+  if rows.is_empty() { return "No border leads out of {here}. Try \"undo\"." }
 
-  "From {atlas.name(parcel.at)}, bound for {atlas.name(atlas.address)}:\n{columns(rows)}"
+  "From {here}, bound for {legend.country_name(atlas.address)}:\n{columns(rows)}"
 }
 
 pub fn map(atlas: Atlas, at: Country) -> Text {
+  legend = atlas.legend
   var rows = List<List<Text>>()
   for from in all_countries {
     for index, (to, rule) in atlas.exits(from) {
       marker = if from == at { "*" } else { " " }
-      label = if index == 0 { "{marker} {atlas.name(from)}" } else { "" }
-      rows.push([label, "-> {atlas.name(to)}", effect(atlas.legend, rule)])
+      label = if index == 0 { "{marker} {legend.country_name(from)}" } else { "" }
+      rows.push([label, "-> {legend.country_name(to)}", effect(legend, rule)])
     }
   }
 
-  "Borders go one way. The parcel is in {atlas.name(at)}, and its address is {atlas.name(atlas.address)}.\n{columns(rows)}"
+  (here, address) = (legend.country_name(at), legend.country_name(atlas.address))
+  "Borders go one way. The parcel is in {here}, and its address is {address}.\n{columns(rows)}"
 }
 
 pub fn columns(rows: [List<Text>]) -> Text { unicode.format_table(rows, []).trim_end() }

@@ -23,7 +23,7 @@ test "the layers can be read back from the drawing" (wrappers: List<Wrapper>) {
   drawing = layers(stock.legend, wrappers, shown: wrappers.size)
   expect drawing.words()
       .filter_map(
-        word => all_wrappers.first_where(wrapper => stock.legend.wrapper(wrapper) == word)
+        word => all_wrappers.first_where(wrapper => stock.legend.wrapper_name(wrapper) == word)
       )
       .reversed()
     == wrappers

@@ -7,7 +7,7 @@ proof fn joining_adds_no_ink(lines: [Text]) { claim ink(lines.join("\n")) == ink
 proof fn names_come_first(legend: Legend, wrappers: [Wrapper], room: Int, names: [Text]) {
   require names.size <= min(room, wrappers.size)
   require every at, name in names {
-    name == legend.wrapper_name(wrappers[wrappers.size - 1 - at]) + " >"
+    name == legend.wrapper_name_or_empty(wrappers[wrappers.size - 1 - at]) + " >"
   }
 
   claim ink_of_layers(legend, wrappers, room)
