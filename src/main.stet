@@ -3,6 +3,7 @@ import cli
 import io
 import ./command
 import ./game { Game }
+import ./help
 import ./mailbag
 
 // No existing file is ever changed, since the only call that writes needs the name to be free.
@@ -29,7 +30,7 @@ fn play(take sitting: Game) {
     any Console.print(printed) returned _ { printed == reply + "\n" }
   }
 
-  Console.print("{game.welcome}\n\n{sitting.introduction()}\n")
+  Console.print("{help.welcome}\n\n{sitting.introduction()}\n")
   var input = io.stdin()
   while input.read_line() is some(line) {
     order = command.parse(line, sitting.trip.atlas.legend) catch e {

@@ -42,7 +42,7 @@ test "the command line may name a puzzle file, but not with a number" with scena
     write_file("Stroll.txt", stroll)
     run = run_command("--load Stroll.txt", input: "e\n")
     expect run.exit_code == 0 and run.stderr == ""
-    expect run.stdout.starts_with("{game.welcome}\n\n== Loaded: A Stroll ==\n")
+    expect run.stdout.starts_with("{help.welcome}\n\n== Loaded: A Stroll ==\n")
     expect run.stdout.contains("Delivered, bare, in 1 crossing!")
     for arguments in ["1 --load Stroll.txt", "--load Stroll.txt 2", "--load"] {
       refused = run_command(arguments)

@@ -2,7 +2,7 @@
 // subject. Tests may not read examples.jsonl or ticket.jsonl, which are rewritten between tickets,
 // so write each new case out once, in the file for its subject.
 import server/scenarios { CommandResult, run_command, write_file }
-import ../game
+import ../help
 import ../main { with_tool }
 
 // The command line, and the name and text of each file that's there at the start.
@@ -17,6 +17,6 @@ pub fn Sitting.play(self, transcript: Str) {
   with_tool(() => {
     for (name, text) in @files { write_file(name, text) }
     expect run_command(@arguments, input: "{typed}\n")
-      == CommandResult { stdout: "{game.welcome}\n\n{printed}\n\n" }
+      == CommandResult { stdout: "{help.welcome}\n\n{printed}\n\n" }
   })
 }
