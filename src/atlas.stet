@@ -13,7 +13,7 @@ pub const all_countries: [Country; country_count] = [0, 1, 2, 3, 4, 5, 6, 7, 8, 
 pub data Legend {
   countries: List<Text>,
   wrappers: List<Text>,
-  example: Country = 0,  // the one that's named to show how to type a country
+  example: Country,  // the one that `go` by itself names, to show how to type a country
 } where countries.size <= country_count, wrappers.size <= wrapper_count, is_alphabetical(countries)
 
 fn is_alphabetical(names: [Text]) -> Bool {

@@ -220,15 +220,14 @@ test "the reason for refusing a line is true of that line" (seed: u32) {
   }
 }
 
-const harbors = Legend {
-  countries: ["deWitt", "Helper", "Market", "Port", "PORTLY", "Portugal"],
-  wrappers: [],
-}
+fn legend_of(countries: [Text]) -> Legend { Legend { countries, wrappers: [], example: 0 } }
+
+const harbors = legend_of(["deWitt", "Helper", "Market", "Port", "PORTLY", "Portugal"])
 
 // The name of the country that a word means there, or else what the player is told.
 fn meaning(word: Str) -> Text {
-  order = parse("go {word}", harbors) catch e { return e.message }
-  :go([country]) = order else panic("one word names one country")
+  command = parse("go {word}", harbors) catch e { return e.message }
+  :go([country]) = command else panic("one word names one country")
   harbors.country_name(country)
 }
 
@@ -260,7 +259,7 @@ fn words_for(legend: Legend) -> Text {
 test "a country's word is its initial, unless that's shared, a command or another country" {
   expect words_for(stock.legend) == "a b c d e f g k t w"
   expect words_for(harbors) == "d helper market port portly portugal"
-  expect words_for(Legend { countries: ["A", "Ash", "Quay", "Z"], wrappers: [] }) == "a ash quay z"
+  expect words_for(legend_of(["A", "Ash", "Quay", "Z"])) == "a ash quay z"
 }
 
 test "typing a country's word goes there, whatever the others are called" (seed: u32) {
@@ -271,7 +270,7 @@ test "typing a country's word goes there, whatever the others are called" (seed:
 
   var countries = names.filter(name => not is_keyword(name)).sorted_by(name => name.lower_ascii())
   countries.dedup_by(name => name.lower_ascii())
-  legend = Legend { countries, wrappers: [] }
+  legend = legend_of(countries)
   for country in all_countries[..countries.size] {
     expect parse(word_for(country, legend), legend) == :go([country])
   }

@@ -167,13 +167,16 @@ pub fn Draft.finish(self) -> Puzzle {
   to = @to else fail Fault { reason: "to is missing" }
 
   countries = @countries.sorted_by(name => name.lower_ascii())
-  legend = Legend { countries, wrappers: @wrappers }
-  borders = @borders.map(((a, b, rule)) => (numbered(legend, a), numbered(legend, b), rule))
-  start = Parcel { at: numbered(legend, from), layers: @layers else [] }
-  playable(title, @story else "", Atlas(legend, numbered(legend, to), borders), start)
+
+  // A loaded puzzle's example for `go` is its first country in the alphabet.
+  legend = Legend { countries, wrappers: @wrappers, example: 0 }
+  borders =
+    @borders.map(((a, b, rule)) => (country_named(legend, a), country_named(legend, b), rule))
+  start = Parcel { at: country_named(legend, from), layers: @layers else [] }
+  playable(title, @story else "", Atlas(legend, country_named(legend, to), borders), start)
 }
 
-fn numbered(legend: Legend, name: Text) -> Country {
+fn country_named(legend: Legend, name: Text) -> Country {
   claim Int(result) < legend.countries.size and legend.country_name_or_empty(result) == name
 
   Country(legend.countries.find(name) else panic("every country was enrolled"))

@@ -1,4 +1,4 @@
-// A sitting at the post office: takes the player's commands, and returns what to print.
+// A game in progress: takes the player's commands, and returns what to print.
 import printf
 import ./atlas { Atlas, Country, Legend, Parcel, can_deliver, can_deliver_via }
 import ./command { Command, HintLength, Positive }

@@ -1,7 +1,7 @@
 // Wrapped at Every Border: reads a command from each line, and prints the reply.
 import cli
 import io
-import ./command
+import ./command { parse }
 import ./game { Game }
 import ./help
 import ./mailbag
@@ -20,26 +20,24 @@ data Options {
 
 Options is cli.Cli { puzzle as "PUZZLE", load as "--load FILE" }
 
-fn play(take sitting: Game) {
+fn play(take game: Game) {
   // The game gets only the command that was just read, and its reply is printed as it is.
-  claim before Game.respond(_, given) {
-    last command.parse(_, _) returned parsed and parsed == given
-  }
+  claim before Game.respond(_, given) { last parse(_, _) returned parsed and parsed == given }
 
   claim after Game.respond(_, _) returned reply {
     any Console.print(printed) returned _ { printed == reply + "\n" }
   }
 
-  Console.print("{help.welcome}\n\n{sitting.introduction()}\n")
+  Console.print("{help.welcome}\n\n{game.introduction()}\n")
   var input = io.stdin()
   while input.read_line() is some(line) {
-    order = command.parse(line, sitting.trip.atlas.legend) catch e {
+    command = parse(line, game.trip.atlas.legend) catch e {
       Console.print("{e.message}\n")
       continue
     }
 
-    Console.print("{sitting.respond(order)}\n")
-    if order is :quit { return }
+    Console.print("{game.respond(command)}\n")
+    if command is :quit { return }
   }
 }
 
