@@ -1,7 +1,8 @@
 import random
+import ./atlas { all_countries }
 import ./stock { bobbin, cruet, doily, grommet }
 
-fn typed(line: Str) -> Command { parse(line, stock.legend) }
+pub fn typed(line: Str) -> Command { parse(line, stock.legend) }
 
 // The command, or none if the line is refused.
 fn accepted(line: Str) -> Command? {
@@ -12,12 +13,6 @@ fn accepted(line: Str) -> Command? {
 pub fn complaint(line: Str, legend: Legend = stock.legend) -> Text? {
   _ = parse(line, legend) catch e { return e.message }
   none
-}
-
-test "every start of a country's name means that country, and no command" {
-  country = each(all_countries)
-  name = stock.legend.country_name(country)
-  for size in 1..=name.size { expect typed(name.first_bytes(size)) == :go([country]) }
 }
 
 test "a line may name a whole route" {
@@ -217,61 +212,5 @@ test "the reason for refusing a line is true of that line" (seed: u32) {
     words = List.filled_by(rng.between(1, 3), _ => any_word(edit rng))
     reason = complaint(words.join(" ")) else continue
     expect is_true_of(reason, words)
-  }
-}
-
-fn legend_of(countries: [Text]) -> Legend { Legend { countries, wrappers: [], example: 0 } }
-
-const harbors = legend_of(["deWitt", "Helper", "Market", "Port", "PORTLY", "Portugal"])
-
-// The name of the country that a word means there, or else what the player is told.
-fn meaning(word: Str) -> Text {
-  command = parse("go {word}", harbors) catch e { return e.message }
-  :go([country]) = command else panic("one word names one country")
-  harbors.country_name(country)
-}
-
-test "a whole name wins, and then a start that only one name has" {
-  expect meaning(each("port", "PORT")) == "Port"
-  expect meaning(each("portl", "Portly")) == "PORTLY"
-  expect meaning(each("d", "DEW")) == "deWitt"
-}
-
-test "a command word wins over the start of a name" {
-  expect parse("m", harbors) == :map and parse("help", harbors) == :help
-  expect meaning("m") == "\"m\" is a command. Start a new line for it."
-  expect meaning("ma") == "Market" and meaning("helpe") == "Helper"
-}
-
-test "a shared start refuses the whole line, and lists every match" {
-  expect meaning("d Por d") == "\"por\" could be Port or PORTLY or Portugal. Type more of it."
-}
-
-test "only the puzzle's own countries can be named" {
-  word = each("ambry", "ports", "dé")
-  expect meaning(word) == "No country or command is called \"{word}\". Try \"help\"."
-}
-
-fn words_for(legend: Legend) -> Text {
-  all_countries[..legend.countries.size].map(country => word_for(country, legend)).join(" ")
-}
-
-test "a country's word is its initial, unless that's shared, a command or another country" {
-  expect words_for(stock.legend) == "a b c d e f g k t w"
-  expect words_for(harbors) == "d helper market port portly portugal"
-  expect words_for(legend_of(["A", "Ash", "Quay", "Z"])) == "a ash quay z"
-}
-
-test "typing a country's word goes there, whatever the others are called" (seed: u32) {
-  var rng = random.new(seed)
-  names = List.filled_by(rng.between(1, 10), _ => {
-    List.filled_by(rng.between(1, 3), _ => ["a", "B", "g", "H", "m", "O"][rng.below(6)]).join("")
-  })
-
-  var countries = names.filter(name => not is_keyword(name)).sorted_by(name => name.lower_ascii())
-  countries.dedup_by(name => name.lower_ascii())
-  legend = legend_of(countries)
-  for country in all_countries[..countries.size] {
-    expect parse(word_for(country, legend), legend) == :go([country])
   }
 }

@@ -3,7 +3,7 @@ part draft_spec
 
 import printf
 import ./atlas { Atlas, Country, Legend, Parcel, can_deliver, country_count }
-import ./command
+import ./keyword { is_keyword }
 import ./puzzle { Puzzle }
 import ./wrapping { Rule, Wrapper, wrapper_count }
 
@@ -126,7 +126,7 @@ fn Draft.rule(edit self, effect: [Str]) -> Rule {
 
 fn Draft.country(edit self, word: Str) -> Text {
   place = enroll(edit @countries, word)
-  if command.is_keyword(word) { fail Fault { reason: "{word} is a command" } }
+  if is_keyword(word) { fail Fault { reason: "{word} is a command" } }
   if place >= country_count { fail Fault { reason: "more than {country_count} countries" } }
   @countries[place]
 }

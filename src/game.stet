@@ -2,6 +2,7 @@
 import printf
 import ./atlas { Atlas, Country, Legend, Parcel, can_deliver, can_deliver_via }
 import ./command { Command, HintLength, Positive }
+import ./country_word
 import ./guide { follows_hints, is_shortest }
 import ./help
 import ./mailbag
@@ -391,7 +392,7 @@ spec fn says_to_follow(reply: [u8], legend: Legend, route: [Country], left: Int)
   any words: [Text] {
     reply == heading + "\n    " + words.join(" ")
       and words.size == route.size
-      and every step, to in route { command.is_word_for(words[step], to, legend) }
+      and every step, to in route { country_word.is_word_for(words[step], to, legend) }
   }
 }
 
@@ -434,7 +435,7 @@ fn advice_to_cross(to: Str, left: Size) -> Text {
 fn advice_to_follow(legend: Legend, route: [Country], left: Size) -> Text {
   claim says_to_follow(result, legend, route, left)
 
-  line = route.map(to => command.word_for(to, legend)).join(" ")
+  line = route.map(to => country_word.word_for(to, legend)).join(" ")
   "Hint: the shortest delivery from here takes {crossings(left)}. Type this next:\n    {line}"
 }
 
