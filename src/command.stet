@@ -1,4 +1,10 @@
 // Reads one line from the player.
+//
+// A line is cut once, after its first word. If that's a keyword, it decides whether the rest is a
+// route, a number, a file's name or nothing. A comma counts as a space, with two exceptions:
+// - Inside a number, it has to be where the game would put it in a count.
+// - In a file's name, it's part of the name. So one straight after the keyword, which could be
+//   meant either way, refuses the line.
 import printf
 import system
 import ./atlas { Country, Legend }
@@ -32,55 +38,81 @@ pub type Misread { pub readonly message: Text }
 
 const separators = ascii_set(" \t\r,")
 
-pub fn parse(line: [u8], legend: Legend) -> Command {
-  lower = line.utf8_lossy().lower_ascii()
-  words = lower.split_in(separators).filter(word => not word.is_empty())
-  first = words.first() else return :look
-  rest = words[1..]
-  opening = keyword(first) else return :go(route(words, legend))
+// The first word in lower case, and all that follows it, just as it was typed.
+data Line { first: Text, rest: [u8] }
 
-  // A number isn't taken from the words, since it may have commas of its own.
-  numeral = lower.trim_chars(separators).trim_prefix(first).trim_chars(separators)
+pub fn parse(bytes: [u8], legend: Legend) -> Command {
+  line = Line(bytes)
+  if line.first.is_empty() { return :look }
+
+  opening = keyword(line.first) else return :go(route(bytes, legend))
   match opening {
-    :restart => alone(:restart, first, rest)
-    :look => alone(:look, first, rest)
-    :layers => alone(:layers, first, rest)
-    :map => alone(:map, first, rest)
-    :list => alone(:list, first, rest)
-    :next => alone(:next, first, rest)
-    :help => alone(:help, first, rest)
-    :quit => alone(:quit, first, rest)
-    :hint => :hint(if rest.is_empty() { none } else { hint_length(numeral) })
-    :undo => :undo(if rest.is_empty() { 1 } else { number(numeral, example: "undo 3") })
-    :play => :play(number(numeral, example: "play 2"))
-    :surprise =>
-      :surprise(if rest.is_empty() { none } else { number(numeral, example: "surprise 42") })
-    :go => :go(route(rest, legend))
+    :go => :go(route(line.rest, legend))
+    :hint if line.is_one_word() => :hint(none)
+    :hint => :hint(line.number(example: "hint 5", most: longest_hint))
+    :undo if line.is_one_word() => :undo(1)
+    :undo => :undo(line.number(example: "undo 3"))
+    :play => :play(line.number(example: "play 2"))
+    :surprise if line.is_one_word() => :surprise(none)
+    :surprise => :surprise(line.number(example: "surprise 42"))
     :load => {
-      file = file_after(first, line)
+      file = line.file()
         else fail Misread { message: "Load what? Name a file, as in \"load pie.txt\"." }
       :load(file)
     }
-    :export => :export(file_after(first, line))
+    :export => :export(line.file())
+    :restart => line.alone(:restart)
+    :look => line.alone(:look)
+    :layers => line.alone(:layers)
+    :map => line.alone(:map)
+    :list => line.alone(:list)
+    :next => line.alone(:next)
+    :help => line.alone(:help)
+    :quit => line.alone(:quit)
   }
 }
 
-fn alone(take command: Command, first: Str, rest: [Str]) -> Command {
-  if not rest.is_empty() {
-    fail Misread { message: "Type \"{first}\" on a line by itself." }
+fn Line.new(bytes: [u8]) -> Line {
+  trimmed = bytes[bytes.skip(0, separators)..]
+  end = trimmed.find_in(separators) else trimmed.size
+  Line { first: trimmed[..end].utf8_lossy().lower_ascii(), rest: trimmed[end..] }
+}
+
+fn Line.is_one_word(self) -> Bool { @rest.trim_chars(separators).is_empty() }
+
+// Returns the command, unless something follows its keyword.
+fn Line.alone(self, take command: Command) -> Command {
+  if not @is_one_word() {
+    fail Misread { message: "Type \"{@first}\" on a line by itself." }
   }
 
   command
 }
 
-// The rest of the line, byte for byte, so that it names the right file even if it isn't UTF-8.
-fn file_after(first: Str, line: [u8]) -> Text? {
-  rest = line[line.skip(0, separators) + first.size..]
-  if rest.starts_with(",") {
-    fail Misread { message: "Put a space after \"{first}\", not a comma." }
+// The name is kept byte for byte, so that it names the right file even if it isn't UTF-8.
+fn Line.file(self) -> Text? {
+  if @rest.starts_with(",") {
+    fail Misread { message: "Put a space after \"{@first}\", not a comma." }
   }
 
-  if rest.trim().is_empty() { none } else { system.decode_file_name(rest.trim()) }
+  name = @rest.trim()
+  if name.is_empty() { none } else { system.decode_file_name(name) }
+}
+
+fn Line.number(self, example: Str, most: Int? = none) -> Positive {
+  claim if succeeds and most is some(limit) { result <= limit }
+
+  range = if most is some(limit) { "from 1 to {limit}" } else { "from 1 up" }
+  wrong = Misread { message: "That takes one whole number {range}, as in \"{example}\"." }
+  digits = without_commas(@rest.trim_chars(separators).utf8_lossy()) else fail wrong
+  value = digits.parse_int() catch e {
+    // "From 1 up" wouldn't explain what's wrong with a positive number that overflows.
+    if e is :malformed or digits.starts_with("-") or most is not none { fail wrong }
+    fail Misread { message: "That number is too large." }
+  }
+
+  if most is some(limit) and value > limit { fail wrong }
+  Positive.of(value) else fail wrong
 }
 
 // Returns none unless any commas are just where the game would put them in a count.
@@ -92,36 +124,21 @@ fn without_commas(numeral: Str) -> Text? {
   if is_grouped { numeral.replace(",", "") } else { none }
 }
 
-fn number(numeral: Str, example: Str) -> Positive {
-  wrong = Misread { message: "That takes one whole number from 1 up, as in \"{example}\"." }
-  digits = without_commas(numeral) else fail wrong
-  value = digits.parse_int() catch e {
-    if e is :malformed or digits.starts_with("-") { fail wrong }
-    fail Misread { message: "That number is too large." }
-  }
-
-  Positive.of(value) else fail wrong
-}
-
-fn hint_length(numeral: Str) -> HintLength {
-  wrong = Misread {
-    message: "That takes one whole number from 1 to {longest_hint}, as in \"hint 5\".",
-  }
-
-  digits = without_commas(numeral) else fail wrong
-  value = digits.to_int() else fail wrong
-  HintLength.of(value) else fail wrong
-}
-
-fn route(words: [Str], legend: Legend) -> List<Country> {
+fn route(bytes: [u8], legend: Legend) -> List<Country> {
+  lower = bytes.utf8_lossy().lower_ascii()
+  words = lower.split_in(separators).filter(word => not word.is_empty())
   if words.is_empty() {
     example = legend.country_name(legend.example)
     fail Misread { message: "Go where? Name a country, as in \"go {example}\"." }
   }
 
-  words.map(word => country_word.meaning(word, legend) catch mismatch {
+  words.map(word => country(word, legend))
+}
+
+fn country(word: Str, legend: Legend) -> Country {
+  country_word.meaning(word, legend) catch mismatch {
     fail Misread { message: explain(mismatch, word, legend) }
-  })
+  }
 }
 
 fn explain(mismatch: Mismatch, word: Str, legend: Legend) -> Text {
