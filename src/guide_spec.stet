@@ -1,4 +1,5 @@
-// What it means for several crossings to be the ones that hints give, one after another.
+// The terms that the guide's claims and lemmas use: first what makes a hint right, which needs no
+// knowledge of the chart, and then what the chart's costs mean.
 part of guide
 
 // Whether the shortest delivery takes just that many crossings.
@@ -37,37 +38,131 @@ pub spec fn follows_hints(atlas: Atlas, start: Parcel, route: [Country], total: 
     and is_hinted(atlas, country_along(start, earlier), layers, to, total - earlier.size)
 }
 
-// The first crossing of a shortest delivery leaves a shortest one that's one crossing shorter.
-proof fn leaves_one_less(atlas: Atlas, before: Parcel, after: Parcel, rule: Rule, left: Size) {
-  require is_shortest(atlas, before, left), atlas.border(before.at, after.at) == rule
-  require can_deliver_via(atlas, before.at, before.layers, after.at, left)
-  require after.layers == rewrapped(rule, before.layers)
-  claim is_shortest(atlas, after, left - 1)
+// The rest is about the chart. Costs are compared by asking whether they're within a limit, which
+// turns each "cheapest" in the code into an `any`.
 
-  prove every limit: Int {
-    if limit < left - 1 { not can_deliver(atlas, after.at, after.layers, limit) }
-  } by {
-    if limit < left - 1 {
-      prove not can_deliver(atlas, before.at, before.layers, limit + 1)
-    }
+spec fn is_within(cost: Cost, limit: Int) -> Bool { cost is some(crossings) and crossings <= limit }
+
+spec fn sheds_then(
+  chart: Chart,
+  wrapper: Wrapper,
+  from: Country,
+  onward: Costs,
+  limit: Int,
+) -> Bool {
+  any end: Country {
+    chart.shed(wrapper, from, end) is some(spent) and is_within(onward[Int(end)], limit - spent)
   }
 }
 
-// From the same stop, a longer hint begins with the crossings of a shorter one.
-pub proof fn longer_begins_with_shorter(
-  atlas: Atlas,
-  start: Parcel,
-  shorter: [Country],
-  longer: [Country],
-  total: Int,
-) {
-  require follows_hints(atlas, start, shorter, total), follows_hints(atlas, start, longer, total)
-  require shorter.size <= longer.size
-  claim shorter == longer[..shorter.size]
-  decreases longer.size
-
-  if shorter.size > 0 {
-    earlier = shorter[..min(shorter.size, longer.size - 1)]
-    longer_begins_with_shorter(atlas, start, earlier, longer[..longer.size - 1], total)
+spec fn sheds_both(
+  chart: Chart,
+  outer: Wrapper,
+  inner: Wrapper,
+  from: Country,
+  end: Country,
+  limit: Int,
+) -> Bool {
+  any middle: Country {
+    chart.shed(outer, from, middle) is some(spent)
+      and is_within(chart.shed(inner, middle, end), limit - spent)
   }
+}
+
+spec fn sheds_after(
+  chart: Chart,
+  rule: Rule,
+  to: Country,
+  wrapper: Wrapper,
+  end: Country,
+  limit: Int,
+) -> Bool {
+  match rule {
+    :open => is_within(chart.shed(wrapper, to, end), limit)
+    :add(given) => sheds_both(chart, given, wrapper, to, end, limit)
+    :remove(taken) => taken == wrapper and to == end and limit >= 0
+    :swap(taken, given) => taken == wrapper and is_within(chart.shed(given, to, end), limit)
+  }
+}
+
+spec fn delivers_bare_after(chart: Chart, rule: Rule, to: Country, limit: Int) -> Bool {
+  match rule {
+    :open => is_within(chart.bare[Int(to)], limit)
+    :add(given) => sheds_then(chart, given, to, chart.bare, limit)
+    :remove(_) | :swap(_, _) => false
+  }
+}
+
+spec fn sheds_via(
+  atlas: Atlas,
+  chart: Chart,
+  wrapper: Wrapper,
+  from: Country,
+  to: Country,
+  end: Country,
+  limit: Int,
+) -> Bool {
+  atlas.border(from, to) is some(rule) and sheds_after(chart, rule, to, wrapper, end, limit - 1)
+}
+
+spec fn is_best_shed(
+  atlas: Atlas,
+  chart: Chart,
+  wrapper: Wrapper,
+  from: Country,
+  end: Country,
+  cost: Cost,
+) -> Bool {
+  every limit: Int {
+    is_within(cost, limit)
+      == any to: Country { sheds_via(atlas, chart, wrapper, from, to, end, limit) }
+  }
+}
+
+spec fn is_best_bare(atlas: Atlas, chart: Chart, from: Country, cost: Cost) -> Bool {
+  every limit: Int {
+    is_within(cost, limit)
+      == ((from == atlas.address and limit >= 0) or any to: Country {
+        atlas.border(from, to) is some(rule) and delivers_bare_after(chart, rule, to, limit - 1)
+      })
+  }
+}
+
+// Each cost in `next` is the best of one crossing, and then what `chart` says is left.
+spec fn is_improvement(atlas: Atlas, chart: Chart, next: Chart) -> Bool {
+  (every wrapper: Wrapper, from: Country, end: Country {
+    is_best_shed(atlas, chart, wrapper, from, end, next.shed(wrapper, from, end))
+  }) and every from: Country { is_best_bare(atlas, chart, from, next.bare[Int(from)]) }
+}
+
+// Whether the chart's costs for these layers, outermost first, add up to at most `limit`.
+spec fn is_charted(chart: Chart, at: Country, layers: [Wrapper], limit: Int) -> Bool {
+  claim if result { limit >= 0 }
+
+  outermost = layers.last() else return is_within(chart.bare[Int(at)], limit)
+  any end: Country {
+    chart.shed(outermost, at, end) is some(spent)
+      and is_charted(chart, end, layers[..layers.size - 1], limit - spent)
+  }
+}
+
+// Whether the core has the costs of the innermost of these layers, and is too deep for that many
+// crossings to reach.
+spec fn is_core(chart: Chart, core: Core, layers: [Wrapper], crossings: Int) -> Bool {
+  core.depth <= max(layers.size - crossings, 0) and every from: Country, limit: Int {
+    is_within(core.costs[Int(from)], limit) == is_charted(chart, from, layers[..core.depth], limit)
+  }
+}
+
+spec fn is_charted_via(
+  atlas: Atlas,
+  chart: Chart,
+  at: Country,
+  layers: [Wrapper],
+  to: Country,
+  limit: Int,
+) -> Bool {
+  atlas.border(at, to) is some(rule)
+    and is_admitted(rule, layers)
+    and is_charted(chart, to, rewrapped(rule, layers), limit - 1)
 }
