@@ -1,9 +1,9 @@
 // A game in progress: takes the player's commands, and returns what to print.
 import printf
-import ./atlas { Atlas, Country, Legend, Parcel, can_deliver, can_deliver_via }
+import ./atlas { Atlas, Country, Legend, Parcel, can_deliver }
 import ./command { Command, HintLength, Positive }
 import ./country_word
-import ./guide { follows_hints, is_shortest }
+import ./guide { follows_hints, is_hinted, is_shortest }
 import ./help
 import ./mailbag
 import ./puzzle { Puzzle }
@@ -360,13 +360,7 @@ spec fn is_true_hint(reply: [u8], trip: Trip, length: HintLength?) -> Bool {
 
     any to: Country, left: Size {
       says_to_cross(reply, trip.atlas.legend.country_name_or_empty(to), left)
-        and can_deliver_via(trip.atlas, at, layers, to, left)
-        and not can_deliver(trip.atlas, at, layers, left - 1)
-        and every other: Country {
-          if can_deliver_via(trip.atlas, at, layers, other, left) {
-            trip.atlas.is_in_order(to, other)
-          }
-        }
+        and is_hinted(trip.atlas, at, layers, to, left)
     }
   } else {
     any count: Int {
@@ -378,7 +372,7 @@ spec fn is_true_hint(reply: [u8], trip: Trip, length: HintLength?) -> Bool {
 spec fn is_true_long_hint(reply: [u8], trip: Trip, count: Int) -> Bool {
   any route: [Country], left: Size {
     says_to_follow(reply, trip.atlas.legend, route, left)
-      and is_shortest(trip.atlas, trip.parcel, left)
+      and is_shortest(trip.atlas, trip.parcel.at, trip.parcel.layers, left)
       and route.size == min(count, left)
       and follows_hints(trip.atlas, trip.parcel, route, left)
   }

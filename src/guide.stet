@@ -4,6 +4,10 @@
 // a layer is on, nothing under it matters. So it's enough to know, for each wrapper and each two
 // countries, how few crossings start in the first with that wrapper outermost, and end in the
 // second as its layer comes off. The cost of a whole parcel is then found a layer at a time.
+//
+// A `Chart` has those costs, and a `Core` has their total for a parcel's inner layers. N crossings
+// can only reach the outermost N layers. So a hint of N crossings adds up the rest once, as a core,
+// and goes over just the layers around it for each neighbor that it tries.
 part guide_proof, guide_spec
 
 import ./atlas {
@@ -213,10 +217,11 @@ pub fn Guide.distance(self, parcel: Parcel) -> Size? {
     is_within(result, limit) == can_deliver(@atlas, parcel.at, parcel.layers, limit)
   }
 
-  @distance_with(@chart.bare_core(), parcel)
+  @distance_using_core(@chart.bare_core(), parcel)
 }
 
-fn Guide.distance_with(self, core: Core, parcel: Parcel) -> Cost {
+// The same, given a core of the parcel's layers.
+fn Guide.distance_using_core(self, core: Core, parcel: Parcel) -> Cost {
   proved require is_core(@chart, core, parcel.layers, 0)
   claim every limit: Int {
     is_within(result, limit) == can_deliver(@atlas, parcel.at, parcel.layers, limit)
@@ -244,37 +249,20 @@ fn Guide.distance_via(self, core: Core, parcel: Parcel, to: Country) -> Cost {
 
   var next = Parcel { at: to, layers: parcel.layers }
   rule.apply(edit next.layers)
-  plus(1, @distance_with(core, next))
+  plus(1, @distance_using_core(core, next))
 }
 
+// The first crossing of a shortest delivery, or else why there's none to make.
 pub fn Guide.hint(self, parcel: Parcel) -> Hint {
-  @hint_with(@chart.core(parcel.layers, crossings: 1), parcel)
+  claim is_right_hint(@atlas, parcel, result)
+
+  @hint_using_core(@chart.core(parcel.layers, crossings: 1), parcel)
 }
 
-fn Guide.hint_with(self, core: Core, parcel: Parcel) -> Hint {
+// The same, given a core that's too deep for the next crossing to reach.
+fn Guide.hint_using_core(self, core: Core, parcel: Parcel) -> Hint {
   proved require is_core(@chart, core, parcel.layers, 1)
-  claim (result is :delivered) == (parcel.at == @atlas.address and parcel.layers.size == 0)
-
-  // No delivery is ruled out while one exists.
-  claim if result is :hopeless {
-    every limit: Int { not can_deliver(@atlas, parcel.at, parcel.layers, limit) }
-  }
-
-  // The crossing begins a delivery of just that length, and there's no shorter one.
-  claim if result is :cross(to, crossings) {
-    can_deliver_via(@atlas, parcel.at, parcel.layers, to, crossings) and every limit: Int {
-      if limit < crossings { not can_deliver(@atlas, parcel.at, parcel.layers, limit) }
-    }
-  }
-
-  // Of the neighbors that would do as well, it's the first in the alphabet.
-  claim if result is :cross(to, crossings) {
-    every other: Country {
-      if can_deliver_via(@atlas, parcel.at, parcel.layers, other, crossings) {
-        @atlas.is_in_order(to, other)
-      }
-    }
-  }
+  claim is_right_hint(@atlas, parcel, result)
 
   if @atlas.is_delivered(parcel) { return :delivered }
 
@@ -292,27 +280,28 @@ fn Guide.hint_with(self, core: Core, parcel: Parcel) -> Hint {
     if not (best is :cross(_, fewest) and fewest <= crossings) { best = :cross(to, crossings) }
   }
 
+  proof numbers_follow_the_alphabet(@atlas)
   best
 }
 
 // The crossings that hints would give one after another, up to `count` of them.
 pub fn Guide.route(self, start: Parcel, count: Size) -> List<Country> {
   claim every total: Size {
-    if is_shortest(@atlas, start, total) {
+    if is_shortest(@atlas, start.at, start.layers, total) {
       result.size == min(count, total) and follows_hints(@atlas, start, result, total)
     }
   }
 
   core = @chart.core(start.layers, crossings: count)
   var parcel = copy start, route = List<Country>()
-  while route.size < count and @hint_with(core, parcel) is :cross(to, left) {
+  while route.size < count and @hint_using_core(core, parcel) is :cross(to, left) {
     // The crossings that are still to come can't reach the core either.
     invariant route.size <= count and is_core(@chart, core, parcel.layers, count - route.size)
     invariant parcel.at == country_along(start, route)
     invariant parcel.layers == layers_along(@atlas, start, route)
     invariant every total: Size {
-      if is_shortest(@atlas, start, total) {
-        is_shortest(@atlas, parcel, total - route.size)
+      if is_shortest(@atlas, start.at, start.layers, total) {
+        is_shortest(@atlas, parcel.at, parcel.layers, total - route.size)
           and follows_hints(@atlas, start, route, total)
       }
     }

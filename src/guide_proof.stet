@@ -4,7 +4,7 @@
 // (`one_crossing`). The true cost obeys the same rule, so by induction on the length of a route the
 // two are equal (`chart_is_exact`). How the chart was found doesn't matter.
 //
-// The last few lemmas are about hints that follow one another.
+// The last few lemmas are about ties, and hints that follow one another.
 part of guide
 
 proof fn more_is_enough(chart: Chart, at: Country, layers: [Wrapper], limit: Int, more: Int) {
@@ -223,12 +223,20 @@ proof fn chart_is_exact(atlas: Atlas, chart: Chart, at: Country, layers: [Wrappe
   }
 }
 
+// Trying the neighbors by number settles a tie by the alphabet.
+proof fn numbers_follow_the_alphabet(atlas: Atlas) {
+  claim every first: Country, second: Country {
+    if Int(first) <= Int(second) < atlas.legend.countries.size { atlas.is_in_order(first, second) }
+  }
+}
+
 // The first crossing of a shortest delivery leaves a shortest one that's one crossing shorter.
 proof fn leaves_one_less(atlas: Atlas, before: Parcel, after: Parcel, rule: Rule, left: Size) {
-  require is_shortest(atlas, before, left), atlas.border(before.at, after.at) == rule
+  require is_shortest(atlas, before.at, before.layers, left),
+    atlas.border(before.at, after.at) == rule
   require can_deliver_via(atlas, before.at, before.layers, after.at, left)
   require after.layers == rewrapped(rule, before.layers)
-  claim is_shortest(atlas, after, left - 1)
+  claim is_shortest(atlas, after.at, after.layers, left - 1)
 
   prove every limit: Int {
     if limit < left - 1 { not can_deliver(atlas, after.at, after.layers, limit) }

@@ -3,19 +3,37 @@
 part of guide
 
 // Whether the shortest delivery takes just that many crossings.
-pub spec fn is_shortest(atlas: Atlas, parcel: Parcel, total: Int) -> Bool {
-  can_deliver(atlas, parcel.at, parcel.layers, total) and every limit: Int {
-    if limit < total { not can_deliver(atlas, parcel.at, parcel.layers, limit) }
+pub spec fn is_shortest(atlas: Atlas, at: Country, layers: [Wrapper], total: Int) -> Bool {
+  can_deliver(atlas, at, layers, total) and every limit: Int {
+    if limit < total { not can_deliver(atlas, at, layers, limit) }
   }
 }
 
-// Whether crossing to `to` begins a shortest delivery, of `left` crossings, and wins any tie.
-spec fn is_hinted(atlas: Atlas, at: Country, layers: [Wrapper], to: Country, left: Int) -> Bool {
+// Whether `to` is the right crossing to hint. It begins a shortest delivery, of `left` crossings,
+// and of the neighbors that would do as well, it's the first in the alphabet.
+pub spec fn is_hinted(
+  atlas: Atlas,
+  at: Country,
+  layers: [Wrapper],
+  to: Country,
+  left: Int,
+) -> Bool {
   can_deliver_via(atlas, at, layers, to, left)
-    and not can_deliver(atlas, at, layers, left - 1)
+    and is_shortest(atlas, at, layers, left)
     and every other: Country {
       if can_deliver_via(atlas, at, layers, other, left) { atlas.is_in_order(to, other) }
     }
+}
+
+// A gift is called delivered just when it is, and no delivery is ruled out while one exists.
+spec fn is_right_hint(atlas: Atlas, parcel: Parcel, hint: Hint) -> Bool {
+  is_delivered = parcel.at == atlas.address and parcel.layers.size == 0
+  match hint {
+    :delivered => is_delivered
+    :hopeless => not is_delivered
+      and every limit: Int { not can_deliver(atlas, parcel.at, parcel.layers, limit) }
+    :cross(to, left) => not is_delivered and is_hinted(atlas, parcel.at, parcel.layers, to, left)
+  }
 }
 
 // Where a route takes a parcel, and what it has on there.
