@@ -1,4 +1,6 @@
 // A game in progress: takes the player's commands, and returns what to print.
+part game_hint, game_hint_spec
+
 import printf
 import ./atlas { Atlas, Country, Legend, Parcel, can_deliver }
 import ./command { Command, HintLength, Positive }
@@ -348,135 +350,6 @@ fn Game.undo(edit self, count: Positive) -> Text {
 
   @trip.undo(count)
   "Took back {crossings(count)}.\n{@look()}"
-}
-
-// Whether a hint's words are true of the parcel as it is now.
-spec fn is_true_hint(reply: [u8], trip: Trip, length: HintLength?) -> Bool {
-  (at, layers) = (trip.parcel.at, trip.parcel.layers)
-  if trip.is_delivered() {
-    reply == "The gift has already been delivered."
-  } else if any limit: Int { can_deliver(trip.atlas, at, layers, limit) } {
-    if length is some(count) { return is_true_long_hint(reply, trip, count) }
-
-    any to: Country, left: Size {
-      says_to_cross(reply, trip.atlas.legend.country_name_or_empty(to), left)
-        and is_hinted(trip.atlas, at, layers, to, left)
-    }
-  } else {
-    any count: Int {
-      says_to_undo(reply, count) and trip.is_last_chance(trip.length() - count)
-    }
-  }
-}
-
-spec fn is_true_long_hint(reply: [u8], trip: Trip, count: Int) -> Bool {
-  any route: [Country], left: Size {
-    says_to_follow(reply, trip.atlas.legend, route, left)
-      and is_shortest(trip.atlas, trip.parcel.at, trip.parcel.layers, left)
-      and route.size == min(count, left)
-      and follows_hints(trip.atlas, trip.parcel, route, left)
-  }
-}
-
-spec fn says_to_follow(reply: [u8], legend: Legend, route: [Country], left: Int) -> Bool {
-  opaque
-
-  count = decimal_with_commas(left) + if left == 1 { " crossing" } else { " crossings" }
-  heading = "Hint: the shortest delivery from here takes " + count + ". Type this next:"
-  any words: [Text] {
-    reply == heading + "\n    " + words.join(" ")
-      and words.size == route.size
-      and every step, to in route { country_word.is_word_for(words[step], to, legend) }
-  }
-}
-
-spec fn says_to_cross(reply: [u8], to: [u8], left: Int) -> Bool {
-  opaque
-
-  count = decimal_with_commas(left) + if left == 1 { " crossing" } else { " crossings" }
-  reply == "Hint: go to " + to + ". The shortest delivery from here takes " + count + "."
-}
-
-spec fn says_to_undo(reply: [u8], count: Int) -> Bool {
-  opaque
-
-  reply
-    == "Hint: no bare delivery exists from here, by any route.\nType \"undo "
-      + signed_decimal(count)
-      + "\" to go back to the last stop that had one."
-}
-
-fn Game.hint(self, length: HintLength?) -> Text {
-  claim is_true_hint(result, @trip, length)
-
-  match @puzzle.guide.hint(@trip.parcel) {
-    :delivered => "The gift has already been delivered."
-    :hopeless => advice_to_undo(@undos_to_recover())
-    :cross(to, left) => {
-      prove can_deliver(@trip.atlas, @trip.parcel.at, @trip.parcel.layers, left)
-      count = length else return advice_to_cross(@trip.atlas.legend.country_name(to), left)
-      advice_to_follow(@trip.atlas.legend, @puzzle.guide.route(@trip.parcel, count), left)
-    }
-  }
-}
-
-fn advice_to_cross(to: Str, left: Size) -> Text {
-  claim says_to_cross(result, to, left)
-
-  "Hint: go to {to}. The shortest delivery from here takes {crossings(left)}."
-}
-
-fn advice_to_follow(legend: Legend, route: [Country], left: Size) -> Text {
-  claim says_to_follow(result, legend, route, left)
-
-  line = route.map(to => country_word.word_for(to, legend)).join(" ")
-  "Hint: the shortest delivery from here takes {crossings(left)}. Type this next:\n    {line}"
-}
-
-fn advice_to_undo(count: Int) -> Text {
-  claim says_to_undo(result, count)
-
-  "Hint: no bare delivery exists from here, by any route.\nType \"undo {count}\" to go back to the last stop that had one."
-}
-
-// The fewest undos that make a hopeless parcel deliverable again. Every puzzle starts deliverable,
-// and a hopeless parcel stays hopeless wherever it goes, so a binary search finds the turning
-// point.
-fn Game.undos_to_recover(self) -> Int {
-  proved require every limit: Int { not @trip.could_deliver(@trip.length(), limit) }
-  claim @trip.is_last_chance(@trip.length() - result)
-  claim terminates
-
-  spec length = @trip.length()
-  prove @trip.could_deliver(0, @puzzle.par)
-
-  var too_few = 0, enough = @trip.length()
-  while enough - too_few > 1 {
-    invariant every limit: Int { not @trip.could_deliver(length - too_few, limit) }
-
-    // Undoing `enough` crossings leaves a delivery.
-    invariant any limit: Size { @trip.could_deliver(length - enough, limit) }
-
-    count = (too_few + enough) / 2
-    var earlier = copy @trip
-    earlier.undo(count)
-    if @puzzle.guide.distance(earlier.parcel) is some(left) {
-      prove @trip.could_deliver(length - count, left)
-      enough = count
-    } else {
-      too_few = count
-    }
-  }
-
-  prove every later in length - too_few..=length {
-    every limit: Size { not @trip.could_deliver(later, limit) }
-  } by {
-    if @trip.could_deliver(later, limit) {
-      trip.hope_reaches_back(@trip, length - too_few, later, limit)
-    }
-  }
-
-  enough
 }
 
 // Trying a route costs nothing: undoing its crossings gives back exactly the game as it was.

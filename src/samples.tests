@@ -24,3 +24,14 @@ pub const odd_and_even = """
   Down -> Under takes off tin
   Under -> Down takes off tin
   """
+
+pub const errand = """
+  title: An Errand
+  from: Port
+  to: Portly
+  layers: tin
+  Port -> Zinc swaps tin for wax
+  Port -> deWitt swaps tin for wax
+  Zinc -> Portly takes off wax
+  deWitt -> Portly takes off wax
+  """
