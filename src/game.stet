@@ -1,5 +1,5 @@
 // A game in progress: takes the player's commands, and returns what to print.
-part game_hint, game_hint_spec
+part game_file, game_hint, game_hint_spec
 
 import printf
 import ./atlas { Atlas, Country, Legend, Parcel, can_deliver }
@@ -97,16 +97,6 @@ pub fn Game.numbered(number: Int) -> Game? {
   } else {
     none
   }
-}
-
-pub data LoadRefused { message: Text }
-
-pub fn Game.loaded(file: Str) -> Game fails LoadRefused {
-  puzzle = puzzle_file.load(file) catch fault {
-    fail LoadRefused { message: "Can't load {printf.replace_control_chars(file)}: {fault.reason}." }
-  }
-
-  Game(:loaded, puzzle)
 }
 
 pub fn Game.introduction(self) -> Text {
@@ -244,21 +234,6 @@ fn Game.surprise(edit self, chosen: Int?) -> Text {
   number = chosen else (1 + Random.below(99_999))  // A short number is easy to pass on.
   self = Game(:surprise(number), surprise.puzzle(number))
   @introduction()
-}
-
-fn Game.load(edit self, file: Str) -> Text {
-  self = Game.loaded(file) catch refused { return refused.message }
-  @introduction()
-}
-
-fn Game.export(self, file: Str) -> Text {
-  shown = printf.replace_control_chars(file)
-  puzzle_file.save_new(file, @puzzle) catch e {
-    why = if e.reason is :exists { "already exists" } else { "can't be written" }
-    return "Can't export: {shown} {why}."
-  }
-
-  "Wrote {shown}."
 }
 
 fn Game.look(self) -> Text {
