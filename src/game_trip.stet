@@ -22,10 +22,9 @@ fn Game.go(edit self, route: [Country]) -> Text {
 
     // The earlier stops are as they were. Saying so spares the prover a long search.
     prove @trip.crossings[..@trip.length() - 1] == earlier
-    lines.push(
-      "The border into {@trip.atlas.legend.country_name(to)} {view.effect(@trip.atlas.legend, rule)}."
-    )
-    lines.push(view.layers(@trip.atlas.legend, @trip.parcel.layers))
+    legend = @trip.atlas.legend
+    lines.push("The border into {legend.country_name(to)} {view.effect(legend, rule)}.")
+    lines.push(view.layers(legend, @trip.parcel.layers))
     if to == @trip.atlas.address and not @trip.is_delivered() {
       lines.push("This is the address, but nobody will sign for it while it's wrapped.")
     }
@@ -66,13 +65,10 @@ fn Game.undo(edit self, count: Positive) -> Text {
 fn Game.look(self) -> Text {
   claim shows(result, @trip)
 
-  heading = "The parcel is in {@trip.atlas.legend.country_name(@trip.parcel.at)}:"
-  reply = "{heading}\n{view.layers(@trip.atlas.legend, @trip.parcel.layers)}\n{@outlook()}"
-  prove appears_at(
-    ink(reply),
-    ink(heading) + drawing(@trip.atlas.legend, @trip.parcel.layers, 24),
-    0,
-  )
+  legend = @trip.atlas.legend
+  heading = "The parcel is in {legend.country_name(@trip.parcel.at)}:"
+  reply = "{heading}\n{view.layers(legend, @trip.parcel.layers)}\n{@outlook()}"
+  prove appears_at(ink(reply), ink(heading) + drawing(legend, @trip.parcel.layers, 24), 0)
   reply
 }
 
