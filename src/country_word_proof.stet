@@ -22,7 +22,10 @@ proof fn whole_name_comes_first(word: Str, legend: Legend, matches: [Country]) {
   }
 }
 
-// Typing a country's word goes to that country. No country's whole name is a command.
+// The word that's given for a country means that country, unless its name is a command, which no
+// puzzle allows. This is about one word. That a long hint prints these words, and that `parse`
+// reads its whole line back, is only tested.
+// Nothing calls this. It exists to be proved, and `claim result` says that it always returns true.
 pub fn word_goes_there(wanted: Country, legend: Legend) -> Bool {
   require Int(wanted) < legend.countries.size, not is_keyword(legend.country_name(wanted))
   claim result

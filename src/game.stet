@@ -2,7 +2,7 @@
 //
 // `Game.respond` says what each command promises. Starting a puzzle is answered here, and moves,
 // hints and files each have a part.
-part game_file, game_hint, game_hint_spec, game_spec, game_trip
+part game_file, game_hint, game_hint_spec, game_proof, game_spec, game_trip
 
 import printf
 import ./atlas { Atlas, Country, Legend, Parcel, can_deliver }
@@ -180,15 +180,4 @@ fn Game.surprise(edit self, chosen: Int?) -> Text {
   number = chosen else (1 + Random.below(99_999))  // A short number is easy to pass on.
   self = Game(:surprise(number), surprise.puzzle(number))
   @introduction()
-}
-
-// Trying a route costs nothing: undoing its crossings gives back exactly the game as it was.
-pub fn detours_leave_no_trace(before: Game, route: [Country]) -> Bool {
-  claim result
-
-  var after = before
-  _ = after.respond(:go(route))
-  made = after.trip.length() - before.trip.length()
-  if made > 0 { _ = after.respond(:undo(made)) }
-  after == before
 }

@@ -316,22 +316,3 @@ pub fn Guide.route(self, start: Parcel, count: Size) -> List<Country> {
 
   route
 }
-
-// A player who follows a hint is never turned back, stranded or led in a circle.
-pub fn hints_lead_home(guide: Guide, take trip: Trip) -> Bool {
-  require trip.atlas == guide.atlas
-  claim result
-
-  :cross(to, crossings) = guide.hint(trip.parcel) else return true
-  spec before = trip.parcel
-  _ = trip.cross(to) catch _ { return false }
-
-  next = guide.hint(trip.parcel)
-  spec left = if next is :cross(_, count) { count } else { 0 }
-  prove can_deliver(guide.atlas, before.at, before.layers, left + 1)
-  match next {
-    :delivered => crossings == 1
-    :hopeless => false
-    :cross(_, count) => count == crossings - 1
-  }
-}

@@ -4,7 +4,7 @@
 // (`one_crossing`). The true cost obeys the same rule, so by induction on the length of a route the
 // two are equal (`chart_is_exact`). How the chart was found doesn't matter.
 //
-// The last few lemmas are about ties, and hints that follow one another.
+// After that come the rules about ties, and about hints that follow one another.
 part of guide
 
 proof fn more_is_enough(chart: Chart, at: Country, layers: [Wrapper], limit: Int, more: Int) {
@@ -248,6 +248,7 @@ proof fn leaves_one_less(atlas: Atlas, before: Parcel, after: Parcel, rule: Rule
 }
 
 // From the same stop, a longer hint begins with the crossings of a shorter one.
+// Nothing calls this. It exists to be proved.
 pub proof fn longer_begins_with_shorter(
   atlas: Atlas,
   start: Parcel,
@@ -263,5 +264,26 @@ pub proof fn longer_begins_with_shorter(
   if shorter.size > 0 {
     earlier = shorter[..min(shorter.size, longer.size - 1)]
     longer_begins_with_shorter(atlas, start, earlier, longer[..longer.size - 1], total)
+  }
+}
+
+// A player who follows a hint is never turned back, stranded or led in a circle: the crossing is
+// allowed, and the next hint's count is one less, down to the delivery.
+// Nothing calls this. It exists to be proved, and `claim result` says that it always returns true.
+pub fn hints_lead_home(guide: Guide, take trip: Trip) -> Bool {
+  require trip.atlas == guide.atlas
+  claim result
+
+  :cross(to, crossings) = guide.hint(trip.parcel) else return true
+  spec before = trip.parcel
+  _ = trip.cross(to) catch _ { return false }
+
+  next = guide.hint(trip.parcel)
+  spec left = if next is :cross(_, count) { count } else { 0 }
+  prove can_deliver(guide.atlas, before.at, before.layers, left + 1)
+  match next {
+    :delivered => crossings == 1
+    :hopeless => false
+    :cross(_, count) => count == crossings - 1
   }
 }

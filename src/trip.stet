@@ -137,16 +137,6 @@ fn Trip.step_back(edit self) {
   @parcel.at = last.from
 }
 
-// Undo gives back exactly the trip as it was before the crossing.
-pub fn undo_restores(before: Trip, to: Country) -> Bool {
-  claim result
-
-  var after = before
-  _ = after.cross(to) catch _ { return after == before }
-  after.undo()
-  after == before
-}
-
 // A delivery from a later stop is one from an earlier stop too, by way of the crossings between.
 pub proof fn hope_reaches_back(trip: Trip, earlier: Int, later: Int, limit: Int) {
   require 0 <= earlier <= later <= trip.length(), trip.could_deliver(later, limit)
