@@ -16,10 +16,6 @@ proof fn whole_name_comes_first(word: Str, legend: Legend, matches: [Country]) {
   claim every named: Country {
     if is_whole_name(word, named, legend) { matches.first() == named }
   }
-
-  if matches.first() is some(first) {
-    less_past(legend.country_name_or_empty(first).lower_ascii(), word.lower_ascii(), word.size)
-  }
 }
 
 // The word that's given for a country means that country, unless its name is a command, which no

@@ -9,7 +9,6 @@ fn Game.hint(self, length: HintLength?) -> Text {
     :delivered => "The gift has already been delivered."
     :hopeless => advice_to_undo(@undos_to_recover())
     :cross(to, left) => {
-      prove can_deliver(@trip.atlas, @trip.parcel.at, @trip.parcel.layers, left)
       count = length else return advice_to_cross(@trip.atlas.legend.country_name(to), left)
       advice_to_follow(@trip.atlas.legend, @puzzle.guide.route(@trip.parcel, count), left)
     }

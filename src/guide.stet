@@ -268,7 +268,10 @@ fn Guide.hint_using_core(self, core: Core, parcel: Parcel) -> Hint {
 
   var best: Hint = :hopeless
   for done, to in all_countries {
+    // The best so far is one of the neighbors that have been tried.
     invariant if best is :cross(chosen, _) { Int(chosen) < done }
+
+    // None of them does better, and none before it does as well.
     invariant every tried: Country, limit: Int {
       if Int(tried) < done and can_deliver_via(@atlas, parcel.at, parcel.layers, tried, limit) {
         best is :cross(chosen, fewest)
