@@ -45,9 +45,13 @@ pub fn parse(bytes: [u8], legend: Legend) -> Command {
   line = Line(bytes)
   if line.first.is_empty() { return :look }
 
-  opening = keyword(line.first) else return :go(route(bytes, legend))
+  opening = keyword(line.first) else return :go(line.route([country(line.first, legend)], legend))
   match opening {
-    :go => :go(route(line.rest, legend))
+    :go if line.is_one_word() => {
+      example = legend.country_name(legend.example)
+      fail Misread { message: "Go where? Name a country, as in \"go {example}\"." }
+    }
+    :go => :go(line.route([], legend))
     :hint if line.is_one_word() => :hint(none)
     :hint => :hint(line.number(example: "hint 5", most: longest_hint))
     :undo if line.is_one_word() => :undo(1)
@@ -124,15 +128,13 @@ fn without_commas(numeral: Str) -> Text? {
   if is_grouped { numeral.replace(",", "") } else { none }
 }
 
-fn route(bytes: [u8], legend: Legend) -> List<Country> {
-  lower = bytes.utf8_lossy().lower_ascii()
-  words = lower.split_in(separators).filter(word => not word.is_empty())
-  if words.is_empty() {
-    example = legend.country_name(legend.example)
-    fail Misread { message: "Go where? Name a country, as in \"go {example}\"." }
+// Adds the countries that the rest of the line names to a route.
+fn Line.route(self, take route: List<Country>, legend: Legend) -> List<Country> {
+  for word in @rest.utf8_lossy().lower_ascii().split_in(separators) {
+    if not word.is_empty() { route.push(country(word, legend)) }
   }
 
-  words.map(word => country(word, legend))
+  route
 }
 
 fn country(word: Str, legend: Legend) -> Country {
