@@ -8,9 +8,8 @@
    crossings as possible, however long the detour or deep the wrapping. A hint says that none
    exists, or a well-formed puzzle is refused as impossible, only when none does.
 4. From the same stop, a longer hint begins with the crossings of a shorter one.
-5. Nothing that I try loses what I had. A refused crossing, a refused load, a hint of any length and
-   any export leave my game as it was, undo gives me back exactly the parcel that I had, and no
-   existing file is ever changed.
+5. A refused crossing, a refused load, a hint of any length and any export leave my game as it was.
+   Undo gives me back exactly the parcel that I had, and no existing file is ever changed.
 6. Every puzzle that I'm offered can be solved.
 7. The layers that I'm shown at each stop are the ones on my parcel, in their order.
 8. The puzzle that I play is exactly the one in the file. Every export can be loaded again, and

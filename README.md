@@ -49,7 +49,8 @@ delivers this gift:
     Type "next" for another parcel.
 
 `undo` takes back a crossing, `map` shows the borders again, and `surprise` makes up a puzzle.
-`help` lists every command, and `quit` leaves the game.
+`surprise N` always gives the same one for the same N, so you can pass it on. `help` lists every
+command, and `quit` leaves the game.
 
 ## Puzzles of your own
 Save these lines as pie.txt:
